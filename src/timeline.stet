@@ -1,0 +1,136 @@
+// The state of a crossing in every minute of a period, kept as runs of equal minutes.
+import ./period { Minute, Period }
+
+pub type State = open | closed | unknown
+
+pub data Span { from: Minute, to: Minute, state: State } where from < to
+
+pub type Timeline {
+  pub readonly from: Minute,
+  pub readonly to: Minute,
+  pub readonly spans: List<Span>,
+}
+  // The spans cover the period in order, with no gap and no overlap.
+  claim if @spans.is_empty() {
+    @from == @to
+  } else {
+    @spans[0].from == @from and @spans[@spans.size - 1].to == @to
+  }
+  claim @from <= @to and every span in @spans { @from <= span.from and span.to <= @to }
+  claim every i in 1..@spans.size { @spans[i - 1].to == @spans[i].from }
+  claim every i in 0..@spans.size {
+    every j in 0..i { @spans[j].to <= @spans[i].from }
+  }
+
+  // One closure is one span, so closures can be counted and measured.
+  claim every i in 1..@spans.size { @spans[i - 1].state != @spans[i].state }
+
+pub spec fn Timeline.state_at(self, minute: Int) -> State { state_in(@spans, minute) }
+
+spec fn state_in(spans: [Span], minute: Int) -> State {
+  last = spans.last() else return :unknown
+  if last.from <= minute < last.to { last.state } else { state_in(spans[..spans.size - 1], minute) }
+}
+
+// How many of the minutes in `from..to` are in this state, counted one at a time.
+pub spec fn Timeline.count(self, state: State, from: Int, to: Int) -> Int {
+  claim result >= 0
+  decreases max(to - from, 0)
+
+  if to <= from {
+    0
+  } else {
+    @count(state, from, to - 1) + Int(@state_at(to - 1) == state)
+  }
+}
+
+pub fn Timeline.new(start: Minute) -> Timeline {
+  claim result.from == start and result.to == start
+
+  Timeline { from: start, to: start, spans: [] }
+}
+
+// Gives this state to the minutes from the timeline's end up to `until`, if there are any.
+pub fn Timeline.extend(edit self, until: Minute, state: State) {
+  claim @from == old @from and @to == max(old @to, until)
+  claim every minute in @from..@to {
+    @state_at(minute) == if minute < old @to { (old self).state_at(minute) } else { state }
+  }
+
+  if until <= @to { return }
+  if @spans.last() is some(last) and last.state == state {
+    @spans[@spans.size - 1].to = until
+  } else {
+    @spans.push(Span { from: @to, to: until, state })
+  }
+
+  @to = until
+}
+
+pub data Tally { open: Int = 0, closed: Int = 0, unknown: Int = 0 }
+
+pub fn Tally.minutes(self, state: State) -> Int {
+  match state {
+    :open => @open
+    :closed => @closed
+    :unknown => @unknown
+  }
+}
+
+// Counts the minutes in each state during a part of the timeline.
+pub fn Timeline.tally(self, part: Period) -> Tally {
+  require @from <= part.from and part.to <= @to
+
+  claim every state: State { result.minutes(state) == @count(state, part.from, part.to) }
+  claim result.open + result.closed + result.unknown == part.to - part.from
+
+  var tally = Tally {}, now = part.from
+  var at = @spans.partition_point(span => span.to <= part.from)
+  while now < part.to {
+    invariant part.from <= now <= part.to
+    invariant if now < part.to {
+      0 <= at < @spans.size and @spans[at].from <= now < @spans[at].to
+    }
+
+    invariant every state: State { tally.minutes(state) == @count(state, part.from, now) }
+    invariant tally.open + tally.closed + tally.unknown == now - part.from
+
+    span = @spans[at]
+    until = min(span.to, part.to)
+    proof count_in_span(self, at, part.from, now, until)
+    match span.state {
+      :open => tally.open += until - now
+      :closed => tally.closed += until - now
+      :unknown => tally.unknown += until - now
+    }
+
+    now = until
+    at += 1
+  }
+
+  tally
+}
+
+proof fn state_in_span(spans: [Span], at: Int, minute: Int) {
+  require 0 <= at < spans.size and spans[at].from <= minute < spans[at].to
+  require every later in at + 1..spans.size { spans[at].to <= spans[later].from }
+  claim state_in(spans, minute) == spans[at].state
+
+  if at < spans.size - 1 { state_in_span(spans[..spans.size - 1], at, minute) }
+}
+
+proof fn count_in_span(timeline: Timeline, at: Int, from: Int, now: Int, until: Int) {
+  require 0 <= at < timeline.spans.size and from <= now
+  require timeline.spans[at].from <= now <= until <= timeline.spans[at].to
+  claim every state: State {
+    timeline.count(state, from, until) - timeline.count(state, from, now)
+      == if state == timeline.spans[at].state { until - now } else { 0 }
+  }
+
+  decreases until - now
+
+  if now < until {
+    count_in_span(timeline, at, from, now, until - 1)
+    state_in_span(timeline.spans, at, until - 1)
+  }
+}
