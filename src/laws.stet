@@ -1,0 +1,80 @@
+// What the study group can rely on, proved of the real functions. None of this is compiled.
+import ./closures { Rule }
+import ./period { Period }
+import ./timeline { Timeline }
+import ./wind { Wind }
+
+// The bridge never reopens until the full calm period has passed. For a minute to be open, there
+// has to be a reading below the limit for it and for each minute of the calm period before it, so
+// missing weather is never counted as open either.
+pub proof fn open_only_after_full_calm(
+  rule: Rule,
+  wind: Wind,
+  period: Period,
+  minute: Int,
+  earlier: Int,
+) {
+  require period.from <= minute < period.to
+  require minute - rule.calm_minutes <= earlier <= minute
+  require rule.apply(wind, period).state_at(minute) == :open
+
+  claim any reading in wind.readings { reading.from <= earlier < reading.to }
+  claim every reading in wind.readings {
+    if reading.from <= earlier < reading.to {
+      every direction in 0..360 {
+        if reading.direction is none or reading.direction == direction {
+          reading.speed < rule.limits.by_direction[direction]
+        }
+      }
+    }
+  }
+}
+
+// Lowering a wind limit never reduces the closed time, in the whole study or in any part of it, and
+// never adds to the open time. The same goes for a longer calm period.
+pub proof fn stricter_never_closes_less(
+  strict: Rule,
+  lenient: Rule,
+  wind: Wind,
+  period: Period,
+  part: Period,
+) {
+  require strict.limits.is_at_most(lenient.limits) and strict.calm_minutes >= lenient.calm_minutes
+  require period.from <= part.from and part.to <= period.to
+
+  claim strict.apply(wind, period).tally(part).closed
+    >= lenient.apply(wind, period).tally(part).closed
+  claim strict.apply(wind, period).tally(part).open <= lenient.apply(wind, period).tally(part).open
+
+  spec strict_timeline = strict.apply(wind, period)
+  spec lenient_timeline = lenient.apply(wind, period)
+  prove every minute in part.from..part.to {
+    is_no_more_open(strict_timeline, lenient_timeline, minute)
+  } by {
+    stricter_in_each_minute(strict, lenient, wind, minute)
+  }
+
+  counts_follow_minutes(strict_timeline, lenient_timeline, part.from, part.to)
+}
+
+proof fn stricter_in_each_minute(strict: Rule, lenient: Rule, wind: Wind, minute: Int) {
+  require strict.limits.is_at_most(lenient.limits) and strict.calm_minutes >= lenient.calm_minutes
+
+  claim if lenient.closes(wind, minute) { strict.closes(wind, minute) }
+  claim if strict.opens(wind, minute) { lenient.opens(wind, minute) }
+}
+
+spec fn is_no_more_open(a: Timeline, b: Timeline, minute: Int) -> Bool {
+  (b.state_at(minute) != :closed or a.state_at(minute) == :closed)
+    and (a.state_at(minute) != :open or b.state_at(minute) == :open)
+}
+
+proof fn counts_follow_minutes(a: Timeline, b: Timeline, from: Int, to: Int) {
+  require from <= to, every minute in from..to { is_no_more_open(a, b, minute) }
+
+  claim a.count(:closed, from, to) >= b.count(:closed, from, to)
+  claim a.count(:open, from, to) <= b.count(:open, from, to)
+  decreases to - from
+
+  if from < to { counts_follow_minutes(a, b, from, to - 1) }
+}
