@@ -1,0 +1,85 @@
+// The traffic calendar: the study period cut into the hours of Norwegian clocks.
+import time { Date }
+import tzdata
+import zone { Zone }
+import ./holidays
+import ./period { Minute, Period }
+
+pub type Season = winter | spring | summer | autumn
+
+table season_of(month: time.Month) -> Season {
+  3..=5  => :spring
+  6..=8  => :summer
+  9..=11 => :autumn
+  else   => :winter
+}
+
+pub type DayKind = workday | holiday
+
+// Whole days in Norway, including both ends.
+pub data Days { first_day: Date, last_day: Date }
+  where first_day <= last_day, "the last day is before the first",
+    first_day.year > 0 and last_day.year < 9999, "the years have to be from 1 to 9998"
+
+pub fn norway() -> Zone {
+  tzdata.load("Europe/Oslo") else panic("the zone is built in")
+}
+
+pub fn moment_of(minute: Minute) -> Moment { Moment.from_seconds(minute * 60) }
+
+pub fn Days.period(self) -> Period {
+  clocks = norway()
+  day_after = @last_day.plus_days(1) else panic("the last year is before 9999")
+
+  // Midnight was between two minutes of UTC until the country took up standard time.
+  Period {
+    from: clocks.start_of_day(@first_day).seconds().ceil_div(60),
+    to: clocks.start_of_day(day_after).seconds().ceil_div(60),
+  }
+}
+
+// One hour on the clock. A day has 23 or 25 of them when the clocks change.
+pub data Slot { period: Period, season: Season, day: DayKind, hour: time.Hour, is_rush: Bool }
+
+pub type Calendar { pub readonly period: Period, pub readonly slots: List<Slot> }
+  // The slots cover the period in order, with no gap and no overlap.
+  claim is_cut_into(@period.from, @period.to, @slots)
+
+pub spec fn is_cut_into(from: Int, to: Int, slots: [Slot]) -> Bool {
+  end_of(from, slots) == to and every i, slot in slots {
+    slot.period.from == end_of(from, slots[..i])
+      and from <= slot.period.from
+      and slot.period.to <= to
+  }
+}
+
+pub spec fn end_of(from: Int, slots: [Slot]) -> Int { slots.last()?.period.to else from }
+
+// `rush_hours` are the hours of a workday that count as rush hour, so 7 is 07:00 to 08:00.
+// `extra_holidays` have holiday traffic, as weekends and public holidays do.
+pub fn Calendar.new(days: Days, rush_hours: [time.Hour], extra_holidays: [Date] = []) -> Calendar {
+  claim result.period == days.period()
+
+  clocks = norway()
+  period = days.period()
+  extra = Set.of(extra_holidays)
+  var slots = List<Slot>(), now = period.from
+  while now < period.to {
+    invariant period.from <= now <= period.to and is_cut_into(period.from, now, slots)
+
+    local = clocks.to_local(moment_of(now))
+    is_holiday = holidays.is_day_off(local.date) or extra.has(local.date)
+    next = min(now + 60 - local.time.minute, period.to)
+    slots.push(Slot {
+      period: Period { from: now, to: next },
+      season: season_of(local.date.month),
+      day: if is_holiday { :holiday } else { :workday },
+      hour: local.time.hour,
+      is_rush: not is_holiday and rush_hours.has(local.time.hour),
+    })
+
+    now = next
+  }
+
+  Calendar { period, slots }
+}
