@@ -1,7 +1,10 @@
 // What the study group can rely on, proved of the real functions. None of this is compiled.
+import ./calendar { Calendar }
 import ./closures { Rule }
+import ./losses { Losses }
 import ./period { Period }
 import ./timeline { Timeline }
+import ./traffic { Traffic }
 import ./wind { Wind }
 
 // The bridge never reopens until the full calm period has passed. For a minute to be open, there
@@ -28,6 +31,17 @@ pub proof fn open_only_after_full_calm(
       }
     }
   }
+}
+
+// Open, closed and unknown minutes add up exactly to the study period, even after they've been cut
+// by season and rush hour and put together again.
+pub proof fn minutes_add_up(timeline: Timeline, hours: Calendar, traffic: Traffic) {
+  require timeline.from == hours.period.from and timeline.to == hours.period.to
+
+  spec total = Losses.new(timeline, hours, traffic).total().minutes
+  claim total.open + total.closed + total.unknown == hours.period.to - hours.period.from
+
+  timeline.counts_fill(timeline.from, timeline.to)
 }
 
 // Lowering a wind limit never reduces the closed time, in the whole study or in any part of it, and

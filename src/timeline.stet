@@ -134,3 +134,23 @@ proof fn count_in_span(timeline: Timeline, at: Int, from: Int, now: Int, until: 
     state_in_span(timeline.spans, at, until - 1)
   }
 }
+
+pub proof fn Timeline.counts_add(self, from: Int, middle: Int, to: Int) {
+  require from <= middle <= to
+  claim every state: State {
+    @count(state, from, to) == @count(state, from, middle) + @count(state, middle, to)
+  }
+
+  decreases to - middle
+
+  if middle < to { @counts_add(from, middle, to - 1) }
+}
+
+pub proof fn Timeline.counts_fill(self, from: Int, to: Int) {
+  require from <= to
+  claim @count(:open, from, to) + @count(:closed, from, to) + @count(:unknown, from, to)
+    == to - from
+  decreases to - from
+
+  if from < to { @counts_fill(from, to - 1) }
+}

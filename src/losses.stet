@@ -1,0 +1,99 @@
+// Cuts a timeline against the traffic calendar.
+import ./calendar { Calendar, Season, Slot }
+import ./timeline { State, Tally, Timeline }
+import ./traffic { Traffic }
+
+// A flow of 0.01 vehicles an hour, held up for one minute, is the smallest amount of delayed
+// traffic. Counting in those parts keeps sums exact.
+const parts_per_vehicle = 100 * 60
+
+pub data Loss { minutes: Tally = Tally {}, delayed_parts: Int = 0 }
+
+// The vehicles that arrive while the crossing is closed, to the nearest whole one.
+pub fn Loss.vehicles_delayed(self) -> Int {
+  (@delayed_parts + parts_per_vehicle / 2) / parts_per_vehicle
+}
+
+fn Loss.plus(self, other: Loss) -> Loss {
+  minutes = Tally {
+    open: @minutes.open + other.minutes.open,
+    closed: @minutes.closed + other.minutes.closed,
+    unknown: @minutes.unknown + other.minutes.unknown,
+  }
+
+  Loss { minutes, delayed_parts: @delayed_parts + other.delayed_parts }
+}
+
+// The loss in each season, within rush hour and outside it.
+pub type Losses { cells: [Loss; 8] }
+
+fn cell_of(season: Season, is_rush: Bool) -> Int { 2 * Int(season) + Int(is_rush) }
+
+pub fn Losses.during(self, season: Season, is_rush: Bool) -> Loss {
+  @cells[cell_of(season, is_rush)]
+}
+
+pub fn Losses.total(self) -> Loss {
+  claim every state: State { result.minutes.minutes(state) == @minutes_in_all(state) }
+  claim result.delayed_parts == @cells[..].sum(cell => cell.delayed_parts)
+
+  var total = Loss {}
+  for cell in @cells { total = total.plus(cell) }
+  total
+}
+
+pub spec fn Losses.minutes_in_all(self, state: State) -> Int {
+  @cells[..].sum(cell => cell.minutes.minutes(state))
+}
+
+// The minutes in this state, over those of the slots that have this season and kind of hour.
+pub spec fn minutes_during(
+  timeline: Timeline,
+  slots: [Slot],
+  season: Season,
+  is_rush: Bool,
+  state: State,
+) -> Int {
+  slot = slots.last() else return 0
+  earlier = minutes_during(timeline, slots[..slots.size - 1], season, is_rush, state)
+  if slot.season != season or slot.is_rush != is_rush { return earlier }
+  earlier + timeline.count(state, slot.period.from, slot.period.to)
+}
+
+pub fn Losses.new(timeline: Timeline, hours: Calendar, traffic: Traffic) -> Losses {
+  require timeline.from == hours.period.from and timeline.to == hours.period.to
+
+  // No minute is lost or counted twice, and each is counted under its own season and kind of hour.
+  claim every state: State {
+    result.minutes_in_all(state) == timeline.count(state, timeline.from, timeline.to)
+  }
+
+  claim every season: Season, is_rush: Bool, state: State {
+    result.during(season, is_rush).minutes.minutes(state)
+      == minutes_during(timeline, hours.slots, season, is_rush, state)
+  }
+
+  var losses = Losses { cells: [Loss {}; 8] }
+  for index, slot in hours.slots {
+    invariant every state: State {
+      losses.minutes_in_all(state) == timeline.count(
+        state,
+        timeline.from,
+        calendar.end_of(timeline.from, hours.slots[..index]),
+      )
+    }
+
+    invariant every season: Season, is_rush: Bool, state: State {
+      losses.during(season, is_rush).minutes.minutes(state)
+        == minutes_during(timeline, hours.slots[..index], season, is_rush, state)
+    }
+
+    proof timeline.counts_add(timeline.from, slot.period.from, slot.period.to)
+    minutes = timeline.tally(slot.period)
+    delayed_parts = minutes.closed * traffic.flow(slot).units
+    edit cell = losses.cells[cell_of(slot.season, slot.is_rush)]
+    cell = cell.plus(Loss { minutes, delayed_parts })
+  }
+
+  losses
+}
