@@ -111,6 +111,26 @@ pub fn Timeline.tally(self, part: Period) -> Tally {
   tally
 }
 
+// `may_be_longer` says that it borders on unknown time, or on an end of the timeline.
+pub data Closure { period: Period, may_be_longer: Bool }
+
+pub fn Timeline.closures(self) -> List<Closure> {
+  var closures = List<Closure>()
+  for index, span in @spans {
+    if span.state != :closed { continue }
+    period = Period { from: span.from, to: span.to }
+    is_whole = @spans.get(index - 1)?.state == :open and @spans.get(index + 1)?.state == :open
+    closures.push(Closure { period, may_be_longer: not is_whole })
+  }
+
+  closures
+}
+
+// Of several that are equally long, this is the first.
+pub fn Timeline.longest_closure(self) -> Closure? {
+  @closures().min_by(closure => -closure.period.minutes())
+}
+
 proof fn state_in_span(spans: [Span], at: Int, minute: Int) {
   require 0 <= at < spans.size and spans[at].from <= minute < spans[at].to
   require every later in at + 1..spans.size { spans[at].to <= spans[later].from }

@@ -1,0 +1,59 @@
+import time { Date }
+import ./calendar { Days }
+import ./period { Period }
+import ./timeline { Tally }
+import ./traffic { Flow }
+import ./wind { Record, Speed }
+
+fn steady(flow: Flow) -> Traffic { Traffic { workday: [flow; 24], holiday: [flow; 24] } }
+
+fn policy(name: Str, calm_minutes: CalmMinutes, limits: [(Str, Speed)]) -> Policy {
+  Policy { name, calm_minutes, limits: Map.of(limits, pair => (Text(pair.0), Limits.new(pair.1))) }
+}
+
+// One day, with 22 m/s from 10:00 to 12:00. The ferry is cancelled from 11:00 to 15:00.
+fn windy_day(take policies: List<Policy>) -> Study {
+  day = Date { year: 2024, month: 1, day: 10 }
+  calendar = Calendar.new(Days { first_day: day, last_day: day }, [7])
+  midnight = calendar.period.from
+  records = List<Record>.filled_by(24, hour => {
+    Record { at: midnight + hour * 60, speed: if hour is 10 | 11 { 22 } else { 8 }, direction: 270 }
+  })
+
+  cancellation = Period { from: midnight + 11 * 60, to: midnight + 15 * 60 }
+  ferry = FerryLog { kept: calendar.period, cancellations: [cancellation] }
+  traffic = Map<Text, Traffic>.of_pairs([("car", steady(600)), ("truck", steady(60))])
+  Study { calendar, wind: Wind.new(records, 60), traffic, policies, ferry }
+}
+
+test "each class is compared under each policy, and on the ferry" {
+  outcomes = windy_day([
+    policy("strict", 30, [("truck", 15), ("car", 20)]),
+    policy("lenient", 0, [("car", 30), ("truck", 20)]),
+  ]).compare()
+  expect outcomes.map(outcome => {
+    total = outcome.losses.total()
+    "{outcome.vehicle_class} {outcome.crossing}: {total.minutes.closed} {total.vehicles_delayed()}"
+  })
+    == [
+      "car bridge (strict): 150 1500",
+      "car bridge (lenient): 0 0",
+      "car ferry: 240 2400",
+      "truck bridge (strict): 150 150",
+      "truck bridge (lenient): 120 120",
+      "truck ferry: 240 240",
+    ]
+  expect outcomes.map(outcome => outcome.closed_with_ferry) == [90, 0, 240, 90, 60, 240]
+  expect outcomes[0].losses.total().minutes == Tally { open: 1260, closed: 150, unknown: 30 }
+}
+
+test "a study needs no ferry" {
+  study = Study { ..windy_day([policy("p", 0, [("car", 20), ("truck", 20)])]), ferry: none }
+  expect study.compare().map(outcome => outcome.closed_with_ferry) == [none, none]
+}
+
+test "a class that a policy or the traffic leaves out is refused" {
+  expect windy_day([policy("p", 0, [("car", 20)])]).compare() fails :no_limits("p", "truck")
+  expect windy_day([policy("p", 0, [("car", 20), ("truck", 20), ("bus", 20)])])
+    .compare() fails :no_traffic("p", "bus")
+}
