@@ -1,0 +1,65 @@
+// Reads the rows and cells of a CSV file, and says where a mistake is.
+import csv
+import zone
+import ../period { Minute }
+
+// What's wrong with an input, in words for the person who supplied it.
+pub data Invalid { message: Text }
+
+pub Invalid is Shown {
+  fn text(self) -> Text { @message }
+}
+
+pub type Row { reader: csv.Reader, has_decimal_comma: Bool }
+
+// Calls `visit` on each row below the header, which has to name these columns. It may have others.
+pub fn each_row(text: Str, columns: [Str], visit: fn(Row) fails Invalid) {
+  // A Norwegian spreadsheet separates cells by semicolons, and writes 12,5 for 12.5.
+  separator = csv.guess_separator(text)
+  {
+    var row = Row { reader: csv.named_reader(text, separator), has_decimal_comma: separator != ',' }
+    row.reader.rename_columns(name => name.trim().lower_ascii())
+    if columns.first_where(column => not row.reader.names.has(column)) is some(missing) {
+      fail Invalid { message: "the header has no column '{missing}'" }
+    }
+
+    while row.reader.next() { visit(row) }
+  } catch csv.ParseError(e) {
+    fail Invalid { message: "{e}" }
+  }
+}
+
+pub fn Row.cell(self, column: Str) -> Str {
+  (@reader.get(column) else panic("each_row wasn't told of this column")).trim()
+}
+
+pub fn Row.invalid(self, reason: Str) -> Invalid {
+  Invalid { message: "line {@reader.line}: {reason}" }
+}
+
+pub fn Row.expected(self, column: Str, what: Str) -> Invalid {
+  @invalid("{column} is '{@cell(column)}', but has to be {what}")
+}
+
+// The offset is required because weather is usually logged in UTC and ferries in local time, so a
+// guess would move closures into or out of rush hour.
+pub fn Row.minute(self, column: Str) -> Minute {
+  moment = zone.parse_iso8601(@cell(column))?.moment()
+    else fail @expected(column, "a time with its offset, such as 2024-01-31T08:10+01:00")
+  if moment.micros() % 60_000_000 != 0 { fail @expected(column, "on a whole minute") }
+  moment.seconds() / 60
+}
+
+// Reads a number that isn't negative, as a count of hundredths. Any later digits are dropped, which
+// can't take a wind across a limit, since limits are in hundredths too.
+pub fn Row.hundredths(self, column: Str) -> Int? {
+  text = @cell(column)
+  (whole, after_mark) = text.cut(if @has_decimal_comma and text.has(',') { ',' } else { '.' })
+  var units = try Int.of(try whole.parse_digits(10))?.checked_mul(100)
+  if after_mark is some(fraction) {
+    if fraction.is_empty() or not fraction.bytes.all(byte => byte.is_digit()) { return none }
+    units = try units.checked_add(try fraction.first_bytes(2).pad_end(2, '0').to_int())
+  }
+
+  units
+}

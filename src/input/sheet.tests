@@ -1,0 +1,36 @@
+fn numbers(text: Str) -> List<Int?> {
+  var found = List<Int?>()
+  each_row(text, ["n"], row => found.push(row.hundredths("n")))
+  found
+}
+
+fn minute(cell: Str) -> Minute {
+  var found = 0
+  each_row("time\n{cell}\n", ["time"], row => found = row.minute("time"))
+  found
+}
+
+test "numbers are read in hundredths, and later digits are dropped" {
+  expect numbers("n\n7\n7.5\n 0.05 \n24.999999999999999999999\n") == [700, 750, 5, 2499]
+}
+
+test "anything else isn't a number" {
+  cell = each("", "-1", "+1", "1.", ".5", "1.2.3", "1.2x", "1e3", "NaN", "92233720368547758.08")
+  expect numbers("n,other\n{cell},x\n") == [none]
+}
+
+test "a comma is a decimal mark only where it doesn't separate cells" {
+  expect numbers("Other; N \r\nx;7,5\r\nx;7.5\r\n") == [750, 750]
+  expect numbers("other,n\nx,\"1,200\"\n") == [none]
+}
+
+test "a file that isn't the expected table is refused" {
+  expect numbers(each("", "m\n1\n")) fails Invalid { message: "the header has no column 'n'" }
+  expect numbers("n,m\n1,2\n3\n") fails Invalid { .. }
+}
+
+test "a time has an offset, and is on a whole minute" {
+  expect minute(each("1970-01-01T01:10Z", "1970-01-01 02:10:00.000+01:00")) == 70
+  expect minute("1969-12-31T23:59:00Z") == -1
+  expect minute(each("1970-01-01T01:10", "1970-01-01T01:10:30Z", "noon")) fails Invalid { .. }
+}

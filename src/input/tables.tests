@@ -1,0 +1,58 @@
+import ../wind { Reading }
+
+fn readings(rows: Str) -> List<Reading> { read_wind("time,speed,direction\n{rows}", 10).readings }
+
+test "wind rows become readings, and 360 degrees is north" {
+  expect readings("1970-01-01T00:10Z,7.5,360\n1970-01-01T00:00Z,120,247.5\n") == [
+    Reading { from: 0, to: 10, speed: 120, direction: 247 },
+    Reading { from: 10, to: 20, speed: 7.5, direction: 0 },
+  ]
+}
+
+test "an empty cell is a missing value" {
+  expect readings("1970-01-01T00:00Z,,90\n1970-01-01T00:10Z,0,\n")
+    == [Reading { from: 10, to: 20, speed: 0, direction: none }]
+}
+
+test "a logger's code for missing data isn't taken for wind" {
+  values = each("-999,90", "999.9,90", "120.01,90", "5,-3", "5,360.01")
+  expect readings("1970-01-01T00:00Z,{values}\n") fails Invalid { .. }
+}
+
+test "records that disagree are named by their time" {
+  expect readings("2024-01-01T12:00Z,5,90\n2024-01-01T13:00+01:00,6,90\n") fails Invalid {
+    message: "two records for 2024-01-01T12:00Z disagree",
+  }
+}
+
+fn cars(hours: Int, last_row: Str = "") -> Text {
+  rows = List<Text>.filled_by(hours, hour => "car,{hour},{hour * 10},{hour}.5\n")
+  "class,hour,workday,holiday\n{rows.reversed().join("")}{last_row}"
+}
+
+test "traffic is read by class and hour, in any order" {
+  traffic = read_traffic(cars(24))
+  expect traffic.keys() == ["car"]
+  expect traffic.get("car").map(car => "{car.workday[7]} {car.holiday[23]}") == "70.00 23.50"
+}
+
+test "each class has each hour exactly once" {
+  expect read_traffic(cars(0)) fails Invalid { message: "there are no rows of traffic" }
+  expect read_traffic(cars(23)) fails Invalid { message: "'car' has no row for hour 23" }
+  expect read_traffic(cars(24, "car,7,1,1")) fails Invalid {
+    message: "line 26: 'car' already has a row for hour 7",
+  }
+
+  expect read_traffic(cars(24, "car,24,1,1")) fails Invalid {
+    message: "line 26: hour is '24', but has to be from 0 to 23",
+  }
+
+  expect read_traffic(cars(23, each("car,23,,1", "car,23,1,1000000.01"))) fails Invalid { .. }
+}
+
+test "a cancellation ends after it starts" {
+  expect read_cancellations("from,to,reason\n1970-01-01T01:00+01:00,1970-01-01T00:40Z,wind\n")
+    == [Period { from: 0, to: 40 }]
+  expect read_cancellations("from,to\n") == []
+  expect read_cancellations("from,to\n1970-01-01T00:40Z,1970-01-01T00:40Z\n") fails Invalid { .. }
+}
