@@ -1,0 +1,112 @@
+// The tables that a study's outcomes are shown in.
+import ./calendar { Season }
+import ./grid { Cell, Column, Grid, Kind }
+import ./losses { Loss }
+import ./study { Outcome }
+import ./timeline { Tally }
+
+// One row for each vehicle class and crossing.
+pub fn comparison(outcomes: [Outcome]) -> Grid {
+  more: List<(Str, Kind)> = [
+    ("in rush", :time),
+    ("with ferry", :time),
+    ("closures", :number),
+    ("longest", :time),
+    ("may be longer", :words),
+  ]
+  rows = outcomes.map(outcome => {
+    longest = outcome.timeline.longest_closure()
+    cells: List<Cell> = [
+      :time(Season.all.sum(season => outcome.losses.during(season, is_rush: true).minutes.closed)),
+      if outcome.closed_with_ferry is some(minutes) { :time(minutes) } else { :blank },
+      :number("{outcome.timeline.closures().size}"),
+      if longest is some(closure) { :time(closure.period.minutes()) } else { :blank },
+      if longest is some(closure) { yes_or_no(closure.may_be_longer) } else { :blank },
+    ]
+    name_cells(outcome) + loss_cells(outcome.losses.total()) + cells
+  })
+
+  Grid { columns: name_columns() + loss_columns() + columns(more), rows }
+}
+
+// The same totals, cut by season and rush hour. It leaves out what the study has no minute of.
+pub fn seasons(outcomes: [Outcome]) -> Grid {
+  var rows = List<List<Cell>>()
+  for outcome in outcomes {
+    for season in Season.all {
+      for is_rush in [true, false] {
+        loss = outcome.losses.during(season, is_rush)
+        if loss.minutes == Tally {} { continue }
+        cut: List<Cell> = [:words(season.name), yes_or_no(is_rush)]
+        rows.push(name_cells(outcome) + cut + loss_cells(loss))
+      }
+    }
+  }
+
+  cut_columns = columns([("season", :words), ("rush hour", :words)])
+  Grid { columns: name_columns() + cut_columns + loss_columns(), rows }
+}
+
+// Every closure, in Norwegian time.
+pub fn closures(outcomes: [Outcome]) -> Grid {
+  clocks = calendar.norway()
+  var rows = List<List<Cell>>()
+  for outcome in outcomes {
+    for closure in outcome.timeline.closures() {
+      cells: List<Cell> = [
+        :words(clocks.format("%FT%H:%M%:z", calendar.moment_of(closure.period.from))),
+        :words(clocks.format("%FT%H:%M%:z", calendar.moment_of(closure.period.to))),
+        :time(closure.period.minutes()),
+        yes_or_no(closure.may_be_longer),
+      ]
+      rows.push(name_cells(outcome) + cells)
+    }
+  }
+
+  more = columns([("from", :words), ("to", :words), ("closed", :time), ("may be longer", :words)])
+  Grid { columns: name_columns() + more, rows }
+}
+
+fn columns(titles: [(Str, Kind)]) -> List<Column> {
+  titles.map(((title, kind)) => Column { title, kind })
+}
+
+fn name_columns() -> List<Column> { columns([("class", :words), ("crossing", :words)]) }
+
+fn name_cells(outcome: Outcome) -> List<Cell> {
+  [:words(outcome.vehicle_class), :words("{outcome.crossing}")]
+}
+
+fn loss_columns() -> List<Column> {
+  columns([
+    ("open", :time),
+    ("closed", :time),
+    ("unknown", :time),
+    ("percent closed", :number),
+    ("vehicles delayed", :number),
+  ])
+}
+
+fn loss_cells(loss: Loss) -> List<Cell> {
+  [
+    :time(loss.minutes.open),
+    :time(loss.minutes.closed),
+    :time(loss.minutes.unknown),
+    percent_closed(loss.minutes),
+    :number("{loss.vehicles_delayed()}"),
+  ]
+}
+
+type Percent = Decimal(2)
+
+// This is a share of the known time, so that a ferry log that's shorter than the study compares.
+fn percent_closed(minutes: Tally) -> Cell {
+  known = minutes.open + minutes.closed
+  if known == 0 { return :blank }
+  share = Percent.from_ratio(100 * minutes.closed, known, :half_up) else panic("it's at most 100")
+  :number("{share}")
+}
+
+fn yes_or_no(is_so: Bool) -> Cell {
+  :words(if is_so { "yes" } else { "no" })
+}
