@@ -57,3 +57,32 @@ test "a class that a policy or the traffic leaves out is refused" {
   expect windy_day([policy("p", 0, [("car", 20), ("truck", 20), ("bus", 20)])])
     .compare() fails :no_traffic("p", "bus")
 }
+
+type Breeze = Int where 18 <= it <= 22
+type Hour = Int where 0 <= it < 24
+
+fn speed_of(breeze: Breeze) -> Speed { Speed.units(breeze * 100) }
+
+test "a lower limit never looks better in the comparison" (
+  hours: Map<Hour, (Breeze, Bool)>,
+  a: Breeze,
+  b: Breeze,
+  calm_minutes: u8,
+) {
+  var study = windy_day([
+    policy("low", calm_minutes, [("car", speed_of(min(a, b))), ("truck", 20)]),
+    policy("high", calm_minutes, [("car", speed_of(max(a, b))), ("truck", 20)]),
+  ])
+  records = hours.map((hour, row) => Record {
+    at: study.calendar.period.from + hour * 60,
+    speed: speed_of(row.0),
+    direction: if row.1 { 270 } else { none },
+  })
+
+  study.wind = Wind.new(records, 60)
+  [low, high, ..] = study.compare() else panic("each policy has an outcome for cars")
+  expect low.losses.total().minutes.closed >= high.losses.total().minutes.closed
+  expect low.losses.total().vehicles_delayed() >= high.losses.total().vehicles_delayed()
+  expect (low.timeline.longest_closure()?.period.minutes() else 0)
+    >= (high.timeline.longest_closure()?.period.minutes() else 0)
+}
