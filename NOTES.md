@@ -20,3 +20,25 @@ SPEC.md is silent on these. Each has an answer for now, which the study group sh
 4. The bridge is closed whenever the wind is at the limit, and never without such a wind.
 5. Missing weather is never counted as an open bridge.
 6. Cutting by season and rush hour loses no closed minute and counts none twice.
+
+## Other rules
+- A wind record applies from its time onward, as it would for an operator who has just received it.
+- Records may be in any order or repeated, but two that disagree about one minute are refused.
+- Records from before the study decide how it starts. Without them, its first calm period is unknown
+  unless the wind closes the bridge.
+- A record with no direction closes the bridge if it reaches every direction's limit, is calm if it's
+  below them all, and is otherwise a gap. A record with no speed is a gap.
+- A speed outside 0 to 120 m/s or a direction outside 0 to 360 is refused, since it's a logger's code
+  for missing data. So is traffic above a million vehicles an hour. 360 degrees is north.
+- Times have to be on whole minutes, and a study's years from 1 to 9998.
+- In a table, digits after the second decimal are dropped. A point is always a decimal mark, and so
+  is a comma unless commas separate the cells. A limit with more than two decimals is refused.
+- Winter is December to February, and each later season is the next three months.
+- Public holidays are today's, in every year. Christmas Eve and New Year's Eve aren't among them.
+- The hour that's repeated when the clocks go back has its traffic twice.
+- Unknown time delays no vehicles, and it splits a closure in two.
+- Vehicles delayed are rounded only in each printed figure, so the seasons' may not add up exactly to
+  the total.
+- The ferry has the bridge's traffic, and its cancellations stop every class. Those that overlap or
+  touch are one closure. Outside `ferry_period` it's unknown, except in a listed cancellation.
+- Every policy has to name just the classes that the traffic has.
