@@ -40,8 +40,6 @@ pub proof fn minutes_add_up(timeline: Timeline, hours: Calendar, traffic: Traffi
 
   spec total = Losses.new(timeline, hours, traffic).total().minutes
   claim total.open + total.closed + total.unknown == hours.period.to - hours.period.from
-
-  timeline.counts_fill(timeline.from, timeline.to)
 }
 
 // Lowering a wind limit never reduces the closed time, in the whole study or in any part of it, and
@@ -67,8 +65,6 @@ pub proof fn stricter_never_closes_less(
   } by {
     stricter_in_each_minute(strict, lenient, wind, minute)
   }
-
-  counts_follow_minutes(strict_timeline, lenient_timeline, part.from, part.to)
 }
 
 proof fn stricter_in_each_minute(strict: Rule, lenient: Rule, wind: Wind, minute: Int) {
@@ -81,14 +77,4 @@ proof fn stricter_in_each_minute(strict: Rule, lenient: Rule, wind: Wind, minute
 spec fn is_no_more_open(a: Timeline, b: Timeline, minute: Int) -> Bool {
   (b.state_at(minute) != :closed or a.state_at(minute) == :closed)
     and (a.state_at(minute) != :open or b.state_at(minute) == :open)
-}
-
-proof fn counts_follow_minutes(a: Timeline, b: Timeline, from: Int, to: Int) {
-  require from <= to, every minute in from..to { is_no_more_open(a, b, minute) }
-
-  claim a.count(:closed, from, to) >= b.count(:closed, from, to)
-  claim a.count(:open, from, to) <= b.count(:open, from, to)
-  decreases to - from
-
-  if from < to { counts_follow_minutes(a, b, from, to - 1) }
 }

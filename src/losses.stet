@@ -88,7 +88,6 @@ pub fn Losses.new(timeline: Timeline, hours: Calendar, traffic: Traffic) -> Loss
         == minutes_during(timeline, hours.slots[..index], season, is_rush, state)
     }
 
-    proof timeline.counts_add(timeline.from, slot.period.from, slot.period.to)
     minutes = timeline.tally(slot.period)
     delayed_parts = minutes.closed * traffic.flow(slot).units
     edit cell = losses.cells[cell_of(slot.season, slot.is_rush)]

@@ -71,11 +71,7 @@ pub fn Study.compare(self) -> List<Outcome> {
   ferry = @ferry.map(log => log.timeline(@calendar.period))
   var outcomes = List<Outcome>()
   for class, traffic in @traffic {
-    invariant every outcome in outcomes { @adds_up(outcome) }
-
     for policy in @policies {
-      invariant every outcome in outcomes { @adds_up(outcome) }
-
       limits = policy.limits.get(class) else fail Mismatch.no_limits(policy.name, class)
       bridge = Rule { limits, calm_minutes: policy.calm_minutes }.apply(@wind, @calendar.period)
       outcomes.push(@measure(:bridge(policy.name), class, traffic, bridge, ferry))

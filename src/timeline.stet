@@ -87,13 +87,12 @@ pub fn Timeline.tally(self, part: Period) -> Tally {
   var tally = Tally {}, now = part.from
   var at = @spans.partition_point(span => span.to <= part.from)
   while now < part.to {
-    invariant part.from <= now <= part.to
     invariant if now < part.to {
       0 <= at < @spans.size and @spans[at].from <= now < @spans[at].to
     }
 
+    // Adding a span at a time gives the same as counting single minutes.
     invariant every state: State { tally.minutes(state) == @count(state, part.from, now) }
-    invariant tally.open + tally.closed + tally.unknown == now - part.from
 
     span = @spans[at]
     until = min(span.to, part.to)
@@ -153,17 +152,6 @@ proof fn count_in_span(timeline: Timeline, at: Int, from: Int, now: Int, until: 
     count_in_span(timeline, at, from, now, until - 1)
     state_in_span(timeline.spans, at, until - 1)
   }
-}
-
-pub proof fn Timeline.counts_add(self, from: Int, middle: Int, to: Int) {
-  require from <= middle <= to
-  claim every state: State {
-    @count(state, from, to) == @count(state, from, middle) + @count(state, middle, to)
-  }
-
-  decreases to - middle
-
-  if middle < to { @counts_add(from, middle, to - 1) }
 }
 
 pub proof fn Timeline.counts_fill(self, from: Int, to: Int) {

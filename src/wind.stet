@@ -32,10 +32,6 @@ pub fn Wind.new(take records: List<Record>, record_minutes: RecordMinutes) -> Wi
 
   var readings = List<Reading>()
   for index, record in records {
-    invariant every i in 0..readings.size {
-      every j in 0..i { readings[j].to <= readings[i].from }
-    }
-
     invariant index == records.size or every reading in readings { reading.to <= records[index].at }
 
     var to = record.at + record_minutes

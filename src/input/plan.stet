@@ -2,7 +2,6 @@
 import json { Json }
 import time { Date }
 import ../calendar { Calendar, Days }
-import ../closures { CalmMinutes }
 import ../limits { Limits, Sector }
 import ../study { Policy }
 import ../wind { Speed }
