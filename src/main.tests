@@ -62,6 +62,35 @@ test "policies are compared beside the ferry" with scenarios {
   })
 }
 
+test "without a ferry period, the ferry's log covers the whole study" with scenarios {
+  with_tool(() => {
+    ferry_period = `"ferry_period": {"first_day": "2024-05-31", "last_day": "2024-05-31"},`
+    write_file("plan", plan_text.replace(ferry_period, ""))
+    expect rows("--ferry ferry")[2] == "car,ferry,2700,180,0,6.25,1170,110,180,1,180,no"
+  })
+}
+
+test "without a ferry log, there's no ferry and no time shared with it" with scenarios {
+  with_tool(() => {
+    expect rows("") == [
+      "car,bridge (A),2520,240,120,8.70,465,30,,2,150,yes",
+      "car,bridge (B),2760,0,120,0.00,0,0,,0,,",
+    ]
+  })
+}
+
+const readme: [u8] = embed "../README.md"
+const example = embed "../example/"
+
+test "the example prints the table that README.md shows" with scenarios {
+  with_tool(() => {
+    for (name, contents) in example { write_file(name, contents) }
+    result = run_command("plan.json wind.csv traffic.csv --ferry ferry.csv")
+    expect result.exit_code == 0 and result.stderr == ""
+    expect readme.contains("```\n{result.stdout}```\n")
+  })
+}
+
 test "the losses are cut by season and rush hour" with scenarios {
   with_tool(() => {
     expect rows("--report seasons --ferry ferry") == [
@@ -94,6 +123,15 @@ test "a mistake in a file exits with 1, and a file that can't be read with 2" wi
     expect run_command("plan wind bus") == CommandResult {
       exit_code: 1,
       stderr: "bridge-wind: plan: policy 'A' has the class 'car', which has no traffic\n",
+    }
+
+    write_file(
+      "both",
+      traffic_text() + traffic_text().lines()[1..].join("\n").replace("car", "bus"),
+    )
+    expect run_command("plan wind both") == CommandResult {
+      exit_code: 1,
+      stderr: "bridge-wind: plan: policy 'A' has no limits for the class 'bus'\n",
     }
 
     expect run_command("plan ferry traffic") == CommandResult {

@@ -43,3 +43,11 @@ diff expected out
 
 "$PROGRAM" plan.json wind.csv traffic.csv --csv --report closures > out
 [ "$(wc -l < out)" -eq $((days + 1)) ]
+
+# A report that couldn't be written in full mustn't pass for a finished one.
+if [ -w /dev/full ]; then
+  code=0
+  "$PROGRAM" plan.json wind.csv traffic.csv > /dev/full 2> complaint || code=$?
+  [ "$code" -eq 3 ]
+  grep -q "the output is incomplete" complaint
+fi
