@@ -2,7 +2,6 @@
 import cli
 import io
 import system
-import ./ferry { FerryLog }
 import ./input/plan
 import ./input/sheet { Invalid }
 import ./input/tables
@@ -32,18 +31,10 @@ fn load<T: Owned>(file: cli.File, parse: fn(Str) -> T fails Invalid) -> T {
 
 fn load_study(options: Options) -> Study {
   given = load(options.plan, plan.read_plan)
-  ferry = options.ferry.map(file => FerryLog {
-    kept: (given.ferry_period else given.period).period(),
-    cancellations: load(file, tables.read_cancellations),
-  })
-
-  Study {
-    traffic: load(options.traffic, tables.read_traffic),
-    wind: load(options.wind, text => tables.read_wind(text, given.record_minutes)),
-    calendar: given.calendar(),
-    policies: given.policies.map(entry => entry.policy()),
-    ferry,
-  }
+  cancellations = options.ferry.map(file => load(file, tables.read_cancellations))
+  traffic = load(options.traffic, tables.read_traffic)
+  wind = load(options.wind, text => tables.read_wind(text, given.record_minutes))
+  given.study(wind, traffic, cancellations)
 }
 
 fn complain(exit_code: u8, message: Str) -> u8 {

@@ -2,9 +2,12 @@
 import json { Json }
 import time { Date }
 import ../calendar { Calendar, Days }
-import ../limits { Limits, Sector }
-import ../study { Policy }
-import ../wind { Speed }
+import ../ferry { FerryLog }
+import ../limits { Limits, Sector, limit_for }
+import ../period { Period }
+import ../study { Policy, Study }
+import ../traffic { Traffic }
+import ../wind { Speed, Wind }
 import ./sheet { Invalid }
 
 // No two dates are further apart than this, so a longer time is a mistake.
@@ -33,9 +36,53 @@ pub fn read_plan(text: Str) -> Plan {
   json.decode_strict<Plan>(text) catch e { fail Invalid { message: "{e}" } }
 }
 
+// Puts the plan together with the tables. `cancellations` is none if there's no ferry log.
+pub fn Plan.study(
+  self,
+  take wind: Wind,
+  take traffic: Map<Text, Traffic>,
+  take cancellations: List<Period>?,
+) -> Study {
+  claim result.calendar.period == @period.period()
+  claim result.wind == wind and identical(result.traffic, traffic)
+  claim result.policies.size == @policies.size
+    and every i, entry in @policies { entry.describes(result.policies[i]) }
+
+  claim result.ferry?.cancellations == cancellations
+  claim if result.ferry is some(log) {
+    log.kept == if @ferry_period is some(days) { days.period() } else { result.calendar.period }
+  }
+
+  ferry = cancellations.map(listed => FerryLog {
+    kept: (@ferry_period else @period).period(),
+    cancellations: listed,
+  })
+
+  policies = @policies.map(entry => entry.policy())
+  Study { calendar: @calendar(), wind, traffic, policies, ferry }
+}
+
 pub fn Plan.calendar(self) -> Calendar { Calendar.new(@period, @rush_hours, @extra_holidays) }
 
+// The policy has the entry's whole calm period, just its classes, and all of their sectors.
+pub spec fn PolicyEntry.describes(self, policy: Policy) -> Bool {
+  policy.name == @name
+    and policy.calm_minutes == @calm_minutes
+    and every class, _ in policy.limits { @classes.has(class) }
+    and every class, entry in @classes {
+      policy.limits.get(class) is some(limits) and entry.describes(limits)
+    }
+}
+
+pub spec fn LimitsEntry.describes(self, limits: Limits) -> Bool {
+  every direction in 0..360 {
+    limits.by_direction[direction] == limit_for(direction, @limit, @sectors)
+  }
+}
+
 pub fn PolicyEntry.policy(self) -> Policy {
+  claim @describes(result)
+
   var limits = Map<Text, Limits>()
   for class, entry in @classes { limits[class] = Limits.new(entry.limit, entry.sectors) }
   Policy { name: @name, calm_minutes: @calm_minutes, limits }

@@ -28,6 +28,28 @@ test "a plan gives a calendar and policies" {
   expect policy.limits.get("car").map(car => "{car.by_direction[9..11]}") == "[20.50, 25.00]"
 }
 
+test "a long calm period, and every sector of every class, get from the text to the policy" {
+  text = `
+    {
+      "name": "p",
+      "calm_minutes": 4321,
+      "classes": {
+        "car": {"limit": 25, "sectors": [{"from": 0, "to": 90, "limit": 30}]},
+        "bus": {"limit": 22, "sectors": [
+          {"from": 0, "to": 180, "limit": 21},
+          {"from": 180, "to": 270, "limit": 19},
+          {"from": 90, "to": 200, "limit": 20}
+        ]}
+      }
+    }
+    `
+  policy = read_plan(plan_text(text)).policies[0].policy()
+  expect policy.calm_minutes == 4321
+  expect policy.limits.map((class, limits) => {
+    "{class} {[0, 90, 180, 270].map(direction => limits.by_direction[direction])}"
+  }) == ["car [30.00, 25.00, 25.00, 25.00]", "bus [21.00, 20.00, 19.00, 22.00]"]
+}
+
 test "a mistake in a plan is named" {
   (right, wrong, words) = each(
     ("sectors", "sector", "sector"),
@@ -46,4 +68,13 @@ test "a mistake in a plan is named" {
 test "policies are needed, each with its own name" {
   expect complaint(plan_text("")).contains("there has to be a policy")
   expect complaint(plan_text("{policy_text}, {policy_text}")).contains("two policies have one name")
+}
+
+test "a class or a field that's given twice is refused, since one of the two would be lost" {
+  (once, twice) = each(
+    (`"car": {`, `"car": {"limit": 10}, "car": {`),
+    (`"limit": 25`, `"limit": 10, "limit": 25`),
+    (`"calm_minutes": 30`, `"calm_minutes": 90, "calm_minutes": 30`),
+  )
+  expect read_plan(plan_text(policy_text).replace(once, twice)) fails Invalid { .. }
 }
