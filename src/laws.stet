@@ -5,7 +5,29 @@ import ./losses { Losses }
 import ./period { Period }
 import ./timeline { Timeline }
 import ./traffic { Traffic }
-import ./wind { Wind }
+import ./wind { Record, RecordMinutes, Wind }
+
+// A minute has a reading just when its latest record is fresh and has a speed, and then the reading
+// is that record's wind.
+pub proof fn each_minute_has_its_records_wind(
+  records: List<Record>,
+  record_minutes: RecordMinutes,
+  wind: Wind,
+  minute: Int,
+) {
+  require Wind.new(records, record_minutes) returns made and made == wind
+
+  claim wind.readings.any(reading => reading.from <= minute < reading.to) == records.any(
+    record => record.stands(records, record_minutes, minute) and record.speed is not none
+  )
+  claim every reading in wind.readings {
+    every record in records {
+      if reading.from <= minute < reading.to and record.stands(records, record_minutes, minute) {
+        record.speed == reading.speed and record.direction == reading.direction
+      }
+    }
+  }
+}
 
 // The bridge never reopens until the full calm period has passed. For a minute to be open, there
 // has to be a reading below the limit for it and for each minute of the calm period before it, so

@@ -25,14 +25,64 @@ pub type Wind { pub readonly readings: List<Reading> }
 // Two records give different winds for the same minute.
 pub data Conflict { at: Minute }
 
+// This is the latest of the records in this minute, and it's still fresh.
+pub spec fn Record.stands(self, records: [Record], record_minutes: Int, minute: Int) -> Bool {
+  @at <= minute < @at + record_minutes and every other in records { not (@at < other.at <= minute) }
+}
+
+// The reading has the record's wind, from the record's time until it's stale or the next one comes.
+pub spec fn Reading.is_of(self, record: Record, records: [Record], record_minutes: Int) -> Bool {
+  record.speed == @speed
+    and record.direction == @direction
+    and record.at == @from
+    and record.stands(records, record_minutes, @to - 1)
+    and not record.stands(records, record_minutes, @to)
+}
+
+// No reading is made up, and no record that has a speed is left out.
+pub spec fn Wind.is_of(self, records: [Record], record_minutes: Int) -> Bool {
+  every reading in @readings {
+    any record in records { reading.is_of(record, records, record_minutes) }
+  }
+    and every record in records {
+      record.speed is none
+        or any reading in @readings { reading.is_of(record, records, record_minutes) }
+    }
+}
+
+spec fn disagree_at(records: [Record], minute: Int) -> Bool {
+  any a in records {
+    any b in records { a.at == minute and b.at == minute and a != b }
+  }
+}
+
 // Each record stands from its own time for `record_minutes`, or until the next record if that comes
 // sooner. The records may be in any order, and may be repeated.
 pub fn Wind.new(take records: List<Record>, record_minutes: RecordMinutes) -> Wind {
+  claim if succeeds { result.is_of(old records, record_minutes) }
+  claim fails == any record in old records { disagree_at(old records, record.at) }
+
   records.sort_by_int(record => record.at)
 
   var readings = List<Reading>()
   for index, record in records {
     invariant index == records.size or every reading in readings { reading.to <= records[index].at }
+    invariant every reading in readings {
+      any record in records { reading.is_of(record, records, record_minutes) }
+    }
+
+    // Of a repeated record, the last copy gives the reading.
+    invariant every i in 0..index {
+      records[i].speed is none
+        or (index < records.size and records[i] == records[index])
+        or any reading in readings { reading.is_of(records[i], records, record_minutes) }
+    }
+
+    invariant every i in 0..index {
+      every j in 0..min(index + 1, records.size) {
+        if records[i].at == records[j].at { records[i] == records[j] }
+      }
+    }
 
     var to = record.at + record_minutes
     if records.get(index + 1) is some(next) {
