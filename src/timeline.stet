@@ -113,13 +113,65 @@ pub fn Timeline.tally(self, part: Period) -> Tally {
 // `may_be_longer` says that it borders on unknown time, or on an end of the timeline.
 pub data Closure { period: Period, may_be_longer: Bool }
 
+pub spec fn Timeline.is_closed_throughout(self, from: Int, to: Int) -> Bool {
+  from < to and every minute in from..to { @state_at(minute) == :closed }
+}
+
+// A closure is an unbroken run of closed minutes that can't be made longer at either end.
+pub spec fn Timeline.has_closure(self, closure: Closure) -> Bool {
+  (before, after) = (@state_at(closure.period.from - 1), @state_at(closure.period.to))
+  @from <= closure.period.from
+    and closure.period.to <= @to
+    and @is_closed_throughout(closure.period.from, closure.period.to)
+    and before != :closed
+    and after != :closed
+    and closure.may_be_longer == (before == :unknown or after == :unknown)
+}
+
 pub fn Timeline.closures(self) -> List<Closure> {
+  claim every closure in result { @has_closure(closure) }
+
+  // Each closed minute is in just one of them, and they're in order.
+  claim every minute: Int {
+    if @state_at(minute) == :closed {
+      any closure in result { closure.period.from <= minute < closure.period.to }
+    }
+  }
+
+  claim every i in 0..result.size {
+    every j in 0..i { result[j].period.to <= result[i].period.from }
+  }
+
   var closures = List<Closure>()
   for index, span in @spans {
+    invariant every closure in closures { @has_closure(closure) }
+    invariant every i in 0..index {
+      if @spans[i].state == :closed {
+        any closure in closures {
+          closure.period.from == @spans[i].from and closure.period.to == @spans[i].to
+        }
+      }
+    }
+
+    invariant index == @spans.size
+      or every closure in closures { closure.period.to <= @spans[index].from }
+    invariant every i in 0..closures.size {
+      every j in 0..i { closures[j].period.to <= closures[i].period.from }
+    }
+
     if span.state != :closed { continue }
+    proof states_around_span(self, index)
     period = Period { from: span.from, to: span.to }
     is_whole = @spans.get(index - 1)?.state == :open and @spans.get(index + 1)?.state == :open
     closures.push(Closure { period, may_be_longer: not is_whole })
+  }
+
+  prove every minute: Int {
+    if @state_at(minute) == :closed {
+      any span in @spans { span.from <= minute < span.to and span.state == :closed }
+    }
+  } by {
+    span_of_state(@spans, minute)
   }
 
   closures
@@ -127,7 +179,66 @@ pub fn Timeline.closures(self) -> List<Closure> {
 
 // Of several that are equally long, this is the first.
 pub fn Timeline.longest_closure(self) -> Closure? {
-  @closures().min_by(closure => -closure.period.minutes())
+  claim (result is none) == every minute in @from..@to { @state_at(minute) != :closed }
+  claim if result is some(longest) { @has_closure(longest) }
+
+  // No run of closed minutes is longer, and none that's as long starts sooner.
+  claim if result is some(longest) {
+    every run: Period {
+      if @is_closed_throughout(run.from, run.to) {
+        run.to - run.from < longest.period.to - longest.period.from
+          or (run.to - run.from == longest.period.to - longest.period.from
+            and longest.period.from <= run.from)
+      }
+    }
+  }
+
+  closures = @closures()
+  prove every run: Period {
+    if @is_closed_throughout(run.from, run.to) {
+      any closure in closures {
+        closure.period.from <= run.from and run.to <= closure.period.to
+      }
+    }
+  } by {
+    prove @state_at(run.from) == :closed
+  }
+
+  closures.min_by(closure => -closure.period.minutes())
+}
+
+proof fn span_of_state(spans: [Span], minute: Int) {
+  claim state_in(spans, minute) == :unknown or any span in spans {
+    span.from <= minute < span.to and span.state == state_in(spans, minute)
+  }
+
+  if not spans.is_empty() { span_of_state(spans[..spans.size - 1], minute) }
+}
+
+proof fn states_around_span(timeline: Timeline, at: Int) {
+  require 0 <= at < timeline.spans.size
+
+  spec span = timeline.spans[at]
+  claim every minute in span.from..span.to { timeline.state_at(minute) == span.state } by {
+    state_in_span(timeline.spans, at, minute)
+  }
+
+  claim timeline.state_at(span.from - 1)
+    == if at == 0 { :unknown } else { timeline.spans[at - 1].state }
+  claim timeline.state_at(span.to)
+    == if at + 1 == timeline.spans.size { :unknown } else { timeline.spans[at + 1].state }
+
+  if at == 0 {
+    span_of_state(timeline.spans, span.from - 1)
+  } else {
+    state_in_span(timeline.spans, at - 1, span.from - 1)
+  }
+
+  if at + 1 == timeline.spans.size {
+    span_of_state(timeline.spans, span.to)
+  } else {
+    state_in_span(timeline.spans, at + 1, span.to)
+  }
 }
 
 proof fn state_in_span(spans: [Span], at: Int, minute: Int) {
