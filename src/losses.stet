@@ -11,6 +11,9 @@ pub data Loss { minutes: Tally = Tally {}, delayed_parts: Int = 0 }
 
 // The vehicles that arrive while the crossing is closed, to the nearest whole one.
 pub fn Loss.vehicles_delayed(self) -> Int {
+  // The numbers are written out, so that a slip in `parts_per_vehicle` is caught.
+  claim if @delayed_parts >= 0 { -3000 < 6000 * result - @delayed_parts <= 3000 }
+
   (@delayed_parts + parts_per_vehicle / 2) / parts_per_vehicle
 }
 
@@ -35,7 +38,7 @@ pub fn Losses.during(self, season: Season, is_rush: Bool) -> Loss {
 
 pub fn Losses.total(self) -> Loss {
   claim every state: State { result.minutes.minutes(state) == @minutes_in_all(state) }
-  claim result.delayed_parts == @cells[..].sum(cell => cell.delayed_parts)
+  claim result.delayed_parts == @delayed_in_all()
 
   var total = Loss {}
   for cell in @cells { total = total.plus(cell) }
@@ -45,6 +48,8 @@ pub fn Losses.total(self) -> Loss {
 pub spec fn Losses.minutes_in_all(self, state: State) -> Int {
   @cells[..].sum(cell => cell.minutes.minutes(state))
 }
+
+pub spec fn Losses.delayed_in_all(self) -> Int { @cells[..].sum(cell => cell.delayed_parts) }
 
 // The minutes in this state, over those of the slots that have this season and kind of hour.
 pub spec fn minutes_during(
@@ -60,18 +65,61 @@ pub spec fn minutes_during(
   earlier + timeline.count(state, slot.period.from, slot.period.to)
 }
 
+// The parts of a vehicle that arrive in a slot's closed minutes. Each such minute has a sixtieth of
+// the traffic for that hour of the clock and that kind of day.
+pub spec fn delayed_in(timeline: Timeline, slot: Slot, traffic: Traffic) -> Int {
+  by_hour = if slot.day == :holiday { traffic.holiday } else { traffic.workday }
+  timeline.count(:closed, slot.period.from, slot.period.to) * by_hour[slot.hour].units
+}
+
+// The same, over those of the slots that have this season and kind of hour.
+pub spec fn delayed_during(
+  timeline: Timeline,
+  slots: [Slot],
+  traffic: Traffic,
+  season: Season,
+  is_rush: Bool,
+) -> Int {
+  slots.sum(slot => {
+    if slot.season == season and slot.is_rush == is_rush {
+      delayed_in(timeline, slot, traffic)
+    } else {
+      0
+    }
+  })
+}
+
+// No minute is lost or counted twice, and each is counted under its own season and kind of hour.
+pub spec fn Losses.has_minutes_of(self, timeline: Timeline, hours: Calendar) -> Bool {
+  in_all = every state: State {
+    @minutes_in_all(state) == timeline.count(state, timeline.from, timeline.to)
+  }
+
+  in_all and every season: Season, is_rush: Bool, state: State {
+    @during(season, is_rush).minutes.minutes(state)
+      == minutes_during(timeline, hours.slots, season, is_rush, state)
+  }
+}
+
+// The vehicles delayed are just those that arrive in a closed minute.
+pub spec fn Losses.has_delays_of(
+  self,
+  timeline: Timeline,
+  hours: Calendar,
+  traffic: Traffic,
+) -> Bool {
+  in_all = @delayed_in_all() == hours.slots.sum(slot => delayed_in(timeline, slot, traffic))
+  in_all and every season: Season, is_rush: Bool {
+    @during(season, is_rush).delayed_parts
+      == delayed_during(timeline, hours.slots, traffic, season, is_rush)
+  }
+}
+
 pub fn Losses.new(timeline: Timeline, hours: Calendar, traffic: Traffic) -> Losses {
   require timeline.from == hours.period.from and timeline.to == hours.period.to
 
-  // No minute is lost or counted twice, and each is counted under its own season and kind of hour.
-  claim every state: State {
-    result.minutes_in_all(state) == timeline.count(state, timeline.from, timeline.to)
-  }
-
-  claim every season: Season, is_rush: Bool, state: State {
-    result.during(season, is_rush).minutes.minutes(state)
-      == minutes_during(timeline, hours.slots, season, is_rush, state)
-  }
+  claim result.has_minutes_of(timeline, hours)
+  claim result.has_delays_of(timeline, hours, traffic)
 
   var losses = Losses { cells: [Loss {}; 8] }
   for index, slot in hours.slots {
@@ -88,8 +136,16 @@ pub fn Losses.new(timeline: Timeline, hours: Calendar, traffic: Traffic) -> Loss
         == minutes_during(timeline, hours.slots[..index], season, is_rush, state)
     }
 
+    invariant losses.delayed_in_all()
+      == hours.slots[..index].sum(each => delayed_in(timeline, each, traffic))
+    invariant every season: Season, is_rush: Bool {
+      losses.during(season, is_rush).delayed_parts
+        == delayed_during(timeline, hours.slots[..index], traffic, season, is_rush)
+    }
+
     minutes = timeline.tally(slot.period)
     delayed_parts = minutes.closed * traffic.flow(slot).units
+    prove delayed_parts == delayed_in(timeline, slot, traffic)
     edit cell = losses.cells[cell_of(slot.season, slot.is_rush)]
     cell = cell.plus(Loss { minutes, delayed_parts })
   }
