@@ -1,17 +1,31 @@
 // The existing ferry, as a timeline that can be measured just as the bridge's is.
 import ./period { Period }
-import ./timeline { Timeline }
+import ./timeline { State, Timeline }
 
 // `kept` is the period for which cancellations were recorded. They may overlap, in any order.
 pub data FerryLog { kept: Period, cancellations: List<Period> }
 
 // The ferry is closed during a cancellation, open at any other time that the log covers, and
 // unknown outside it.
+pub spec fn FerryLog.state_at(self, minute: Int) -> State {
+  if @cancellations.any(each => each.from <= minute < each.to) { return :closed }
+  if @kept.from <= minute < @kept.to { :open } else { :unknown }
+}
+
 pub fn FerryLog.timeline(self, period: Period) -> Timeline {
   claim result.from == period.from and result.to == period.to
+  claim every minute in period.from..period.to { result.state_at(minute) == @state_at(minute) }
 
   var timeline = Timeline.new(period.from)
-  for cancellation in @cancellations.sorted_by(each => each.from) {
+  sorted = @cancellations.sorted_by(each => each.from)
+  for index, cancellation in sorted {
+    invariant timeline.from == period.from and timeline.to <= period.to
+    invariant every minute in period.from..timeline.to {
+      timeline.state_at(minute) == @state_at(minute)
+    }
+
+    invariant every i in 0..index { min(sorted[i].to, period.to) <= timeline.to }
+
     @extend_without_cancellation(edit timeline, min(cancellation.from, period.to))
     timeline.extend(min(cancellation.to, period.to), :closed)
   }
