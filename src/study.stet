@@ -58,11 +58,32 @@ pub Mismatch is Shown {
 
 // For each vehicle class in turn, returns its outcome under each policy and then on the ferry.
 pub fn Study.compare(self) -> List<Outcome> {
+  claim succeeds == every policy in @policies { @has_classes_of(policy) }
   claim if succeeds {
-    every outcome in result { @adds_up(outcome) }
+    every outcome in result { @adds_up(outcome) and @has_figures(outcome) }
   }
 
-  for policy in @policies {
+  // Each class gets an outcome under each policy, and on the ferry if there is one.
+  claim if succeeds {
+    every class, _ in @traffic { @has_every_crossing(result, class) }
+  }
+
+  // There are no others.
+  claim if succeeds {
+    result.size == @traffic.size * (@policies.size + Int(@ferry is not none))
+  }
+
+  claim if succeeds {
+    every outcome in result {
+      @is_on_ferry(outcome) or any policy in @policies { @is_under(policy, outcome) }
+    }
+  }
+
+  for index, policy in @policies {
+    invariant every i in 0..index {
+      every class, _ in @policies[i].limits { @traffic.has(class) }
+    }
+
     if policy.limits.keys().first_where(class => not @traffic.has(class)) is some(class) {
       fail Mismatch.no_traffic(policy.name, class)
     }
@@ -71,7 +92,17 @@ pub fn Study.compare(self) -> List<Outcome> {
   ferry = @ferry.map(log => log.timeline(@calendar.period))
   var outcomes = List<Outcome>()
   for class, traffic in @traffic {
-    for policy in @policies {
+    invariant every done, _ in @traffic { _rest.has(done) or @has_every_crossing(outcomes, done) }
+
+    spec earlier = outcomes
+    for index, policy in @policies {
+      invariant earlier.is_prefix_of(outcomes)
+      invariant every i in 0..index {
+        any outcome in outcomes {
+          outcome.vehicle_class == class and @is_under(@policies[i], outcome)
+        }
+      }
+
       limits = policy.limits.get(class) else fail Mismatch.no_limits(policy.name, class)
       bridge = Rule { limits, calm_minutes: policy.calm_minutes }.apply(@wind, @calendar.period)
       outcomes.push(@measure(:bridge(policy.name), class, traffic, bridge, ferry))
@@ -83,6 +114,48 @@ pub fn Study.compare(self) -> List<Outcome> {
   }
 
   outcomes
+}
+
+pub spec fn Study.has_classes_of(self, policy: Policy) -> Bool {
+  every class: Text { policy.limits.has(class) == @traffic.has(class) }
+}
+
+pub spec fn Study.has_every_crossing(self, outcomes: [Outcome], class: Str) -> Bool {
+  has_bridges = every policy in @policies {
+    any outcome in outcomes {
+      outcome.vehicle_class == class and @is_under(policy, outcome)
+    }
+  }
+
+  has_ferry = any outcome in outcomes { outcome.vehicle_class == class and @is_on_ferry(outcome) }
+  has_bridges and (has_ferry or @ferry is none)
+}
+
+// Each minute follows from the wind, the policy's calm period and its limits for the outcome's
+// class.
+pub spec fn Study.is_under(self, policy: Policy, outcome: Outcome) -> Bool {
+  limits = policy.limits.get(outcome.vehicle_class) else return false
+  rule = Rule { limits, calm_minutes: policy.calm_minutes }
+  outcome.crossing == :bridge(policy.name)
+    and every minute in @calendar.period.from..@calendar.period.to {
+      rule.agrees(@wind, minute, outcome.timeline.state_at(minute))
+    }
+}
+
+pub spec fn Study.is_on_ferry(self, outcome: Outcome) -> Bool {
+  log = @ferry else return false
+  outcome.crossing == :ferry and every minute in @calendar.period.from..@calendar.period.to {
+    outcome.timeline.state_at(minute) == log.state_at(minute)
+  }
+}
+
+// The losses are those of the outcome's own timeline, with its own class's traffic.
+pub spec fn Study.has_figures(self, outcome: Outcome) -> Bool {
+  traffic = @traffic.get(outcome.vehicle_class) else return false
+  outcome.timeline.from == @calendar.period.from
+    and outcome.timeline.to == @calendar.period.to
+    and outcome.losses.has_minutes_of(outcome.timeline, @calendar)
+    and outcome.losses.has_delays_of(outcome.timeline, @calendar, traffic)
 }
 
 // Open, closed and unknown minutes add up exactly to the study period, over all seasons and hours.
@@ -102,6 +175,9 @@ fn Study.measure(
   ferry: Timeline?,
 ) -> Outcome {
   claim @adds_up(result)
+  claim result.crossing == old crossing and result.vehicle_class == vehicle_class
+  claim result.timeline == old timeline
+  claim if @traffic.get(vehicle_class) == traffic { @has_figures(result) }
 
   proof timeline.counts_fill(timeline.from, timeline.to)
   losses = Losses.new(timeline, @calendar, traffic)

@@ -47,6 +47,12 @@ test "each class is compared under each policy, and on the ferry" {
   expect outcomes[0].losses.total().minutes == Tally { open: 1260, closed: 150, unknown: 30 }
 }
 
+test "a calm period of hours or days is waited out in full" {
+  (calm_minutes, closed) = each((61, 120 + 61), (719, 120 + 719), (5000, 14 * 60))
+  outcomes = windy_day([policy("p", calm_minutes, [("car", 20), ("truck", 20)])]).compare()
+  expect outcomes[0].losses.total().minutes.closed == closed
+}
+
 test "a study needs no ferry" {
   study = Study { ..windy_day([policy("p", 0, [("car", 20), ("truck", 20)])]), ferry: none }
   expect study.compare().map(outcome => outcome.closed_with_ferry) == [none, none]
