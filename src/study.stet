@@ -60,7 +60,9 @@ pub Mismatch is Shown {
 pub fn Study.compare(self) -> List<Outcome> {
   claim succeeds == every policy in @policies { @has_classes_of(policy) }
   claim if succeeds {
-    every outcome in result { @adds_up(outcome) and @has_figures(outcome) }
+    every outcome in result {
+      @adds_up(outcome) and @has_figures(outcome) and @has_time_with_ferry(outcome)
+    }
   }
 
   // Each class gets an outcome under each policy, and on the ferry if there is one.
@@ -158,6 +160,15 @@ pub spec fn Study.has_figures(self, outcome: Outcome) -> Bool {
     and outcome.losses.has_delays_of(outcome.timeline, @calendar, traffic)
 }
 
+pub spec fn Study.has_time_with_ferry(self, outcome: Outcome) -> Bool {
+  log = @ferry else return outcome.closed_with_ferry is none
+  both_closed = range_list(@calendar.period.from, @calendar.period.to).count(minute => {
+    outcome.timeline.state_at(minute) == :closed and log.state_at(minute) == :closed
+  })
+
+  outcome.closed_with_ferry is some(minutes) and minutes == both_closed
+}
+
 // Open, closed and unknown minutes add up exactly to the study period, over all seasons and hours.
 pub spec fn Study.adds_up(self, outcome: Outcome) -> Bool {
   outcome.losses.minutes_in_all(:open)
@@ -174,16 +185,21 @@ fn Study.measure(
   take timeline: Timeline,
   ferry: Timeline?,
 ) -> Outcome {
+  proved require (ferry is none) == (@ferry is none)
+  proved require if ferry is some(other) and @ferry is some(log) {
+    every minute in @calendar.period.from..@calendar.period.to {
+      other.state_at(minute) == log.state_at(minute)
+    }
+  }
+
   claim @adds_up(result)
   claim result.crossing == old crossing and result.vehicle_class == vehicle_class
   claim result.timeline == old timeline
+  claim @has_time_with_ferry(result)
   claim if @traffic.get(vehicle_class) == traffic { @has_figures(result) }
 
   proof timeline.counts_fill(timeline.from, timeline.to)
   losses = Losses.new(timeline, @calendar, traffic)
-  closed_with_ferry = ferry.map(other => {
-    timeline.closures().sum(closure => other.tally(closure.period).closed)
-  })
-
+  closed_with_ferry = ferry.map(other => timeline.closed_with(other))
   Outcome { crossing, vehicle_class, timeline, losses, closed_with_ferry }
 }

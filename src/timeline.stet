@@ -207,6 +207,48 @@ pub fn Timeline.longest_closure(self) -> Closure? {
   closures.min_by(closure => -closure.period.minutes())
 }
 
+// How many of the minutes in `from..to` are closed in both timelines, counted one at a time.
+pub spec fn Timeline.count_closed_with(self, other: Timeline, from: Int, to: Int) -> Int {
+  range_list(from, to)
+    .count(minute => @state_at(minute) == :closed and other.state_at(minute) == :closed)
+}
+
+// The number of minutes in which both crossings are closed.
+pub fn Timeline.closed_with(self, other: Timeline) -> Int {
+  require other.from == @from and other.to == @to
+
+  claim result == @count_closed_with(other, @from, @to)
+
+  var minutes = 0
+  for index, span in @spans {
+    invariant minutes == @count_closed_with(other, @from, @spans.get(index)?.from else @to)
+
+    proof count_closed_with_in_span(self, other, index, span.to)
+    if span.state == :closed {
+      minutes += other.tally(Period { from: span.from, to: span.to }).closed
+    }
+  }
+
+  minutes
+}
+
+proof fn count_closed_with_in_span(timeline: Timeline, other: Timeline, at: Int, until: Int) {
+  require 0 <= at < timeline.spans.size
+  require timeline.spans[at].from <= until <= timeline.spans[at].to
+
+  spec span = timeline.spans[at]
+  claim timeline.count_closed_with(other, timeline.from, until)
+      - timeline.count_closed_with(other, timeline.from, span.from)
+    == if span.state == :closed { other.count(:closed, span.from, until) } else { 0 }
+
+  decreases until - timeline.spans[at].from
+
+  if span.from < until {
+    count_closed_with_in_span(timeline, other, at, until - 1)
+    state_in_span(timeline.spans, at, until - 1)
+  }
+}
+
 proof fn span_of_state(spans: [Span], minute: Int) {
   claim state_in(spans, minute) == :unknown or any span in spans {
     span.from <= minute < span.to and span.state == state_in(spans, minute)
