@@ -1,8 +1,9 @@
 // What the study group can rely on, proved of the real functions. None of this is compiled.
 import ./calendar { Calendar }
 import ./closures { Rule }
-import ./losses { Losses }
+import ./losses { Losses, delayed_in }
 import ./period { Period }
+import ./study { Outcome, Policy, Study }
 import ./timeline { Timeline }
 import ./traffic { Traffic }
 import ./wind { Record, RecordMinutes, Wind }
@@ -99,4 +100,118 @@ proof fn stricter_in_each_minute(strict: Rule, lenient: Rule, wind: Wind, minute
 spec fn is_no_more_open(a: Timeline, b: Timeline, minute: Int) -> Bool {
   (b.state_at(minute) != :closed or a.state_at(minute) == :closed)
     and (a.state_at(minute) != :open or b.state_at(minute) == :open)
+}
+
+// The rest are about what the comparison returns, which is what the command prints.
+
+// The outcome is under this policy's name, which no other policy of the study has.
+spec fn is_named_for(outcome: Outcome, policy: Policy, study: Study) -> Bool {
+  outcome.crossing == :bridge(policy.name)
+    and every other in study.policies { other.name != policy.name or identical(other, policy) }
+}
+
+// From the records to the comparison: an open minute, and each minute of the calm period before it,
+// has a fresh record whose speed is below the class's limit. So missing weather is never open.
+pub proof fn comparison_is_open_only_after_calm_records(
+  records: List<Record>,
+  record_minutes: RecordMinutes,
+  study: Study,
+  policy: Policy,
+  outcome: Outcome,
+  minute: Int,
+  earlier: Int,
+) {
+  require Wind.new(records, record_minutes) returns wind and study.wind == wind
+  require study.compare() returns outcomes and outcomes.has(outcome)
+  require is_named_for(outcome, policy, study)
+  require study.calendar.period.from <= minute < study.calendar.period.to
+  require minute - policy.calm_minutes <= earlier <= minute
+  require outcome.timeline.state_at(minute) == :open
+
+  claim policy.limits.get(outcome.vehicle_class) is some(limits) and any record in records {
+    record.stands(records, record_minutes, earlier)
+      and record.speed is some(speed)
+      and every direction in 0..360 {
+        if record.direction is none or record.direction == direction {
+          speed < limits.by_direction[direction]
+        }
+      }
+  }
+
+  // The rule saw a calm reading in that minute, and the reading is a record's.
+  prove study.is_under(policy, outcome)
+
+  if policy.limits.get(outcome.vehicle_class) is some(limits) {
+    prove Rule { limits, calm_minutes: policy.calm_minutes }.sees_calm(study.wind, earlier)
+    each_minute_has_its_records_wind(records, record_minutes, study.wind, earlier)
+  }
+}
+
+// With lower limits or a longer calm period, a class is closed for no less time, has no fewer
+// vehicles delayed and has no shorter a longest closure. The two studies may be the same one.
+pub proof fn stricter_never_looks_better(
+  study: Study,
+  strict: Policy,
+  outcome: Outcome,
+  other_study: Study,
+  lenient: Policy,
+  other: Outcome,
+) {
+  require study.compare() returns outcomes and outcomes.has(outcome)
+  require other_study.compare() returns others and others.has(other)
+  require is_named_for(outcome, strict, study) and is_named_for(other, lenient, other_study)
+  require study.wind == other_study.wind and study.calendar == other_study.calendar
+  require identical(study.traffic, other_study.traffic)
+  require outcome.vehicle_class == other.vehicle_class
+  require strict.calm_minutes >= lenient.calm_minutes
+  require strict.limits.get(outcome.vehicle_class) is some(low)
+    and lenient.limits.get(outcome.vehicle_class) is some(high)
+    and low.is_at_most(high)
+
+  claim outcome.losses.total().minutes.closed >= other.losses.total().minutes.closed
+  claim outcome.losses.total().vehicles_delayed() >= other.losses.total().vehicles_delayed()
+  claim if other.timeline.longest_closure() is some(shorter) {
+    outcome.timeline.longest_closure() is some(longer)
+      and longer.period.minutes() >= shorter.period.minutes()
+  }
+
+  prove study.is_under(strict, outcome) and other_study.is_under(lenient, other)
+  prove study.has_figures(outcome) and other_study.has_figures(other)
+
+  spec period = study.calendar.period
+  if strict.limits.get(outcome.vehicle_class) is some(low)
+      and lenient.limits.get(outcome.vehicle_class) is some(high)
+      and study.traffic.get(outcome.vehicle_class) is some(traffic) {
+    prove every minute in period.from..period.to {
+      is_no_more_open(outcome.timeline, other.timeline, minute)
+    } by {
+      stricter_in_each_minute(
+        Rule { limits: low, calm_minutes: strict.calm_minutes },
+        Rule { limits: high, calm_minutes: lenient.calm_minutes },
+        study.wind,
+        minute,
+      )
+    }
+
+    closed_for_no_less(outcome.timeline, other.timeline, period.from, period.to)
+    delays_no_fewer(outcome.timeline, other.timeline, study.calendar, traffic)
+  }
+}
+
+proof fn closed_for_no_less(a: Timeline, b: Timeline, from: Int, to: Int) {
+  require every minute in from..to { is_no_more_open(a, b, minute) }
+  claim a.count(:closed, from, to) >= b.count(:closed, from, to)
+}
+
+proof fn delays_no_fewer(a: Timeline, b: Timeline, hours: Calendar, traffic: Traffic) {
+  require every minute in hours.period.from..hours.period.to { is_no_more_open(a, b, minute) }
+  claim hours.slots.sum(slot => delayed_in(a, slot, traffic))
+    >= hours.slots.sum(slot => delayed_in(b, slot, traffic))
+    >= 0
+
+  prove every slot in hours.slots {
+    delayed_in(a, slot, traffic) >= delayed_in(b, slot, traffic) >= 0
+  } by {
+    closed_for_no_less(a, b, slot.period.from, slot.period.to)
+  }
 }
