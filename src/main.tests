@@ -1,5 +1,6 @@
 // These tests run the real main on a simulated machine. Their figures were worked out by hand.
 import server/scenarios { CommandResult, run_command, write_file }
+import ./model
 
 // Friday 31 May and Saturday 1 June 2024, which are in different seasons.
 const plan_text = `
@@ -114,6 +115,21 @@ test "closures are listed in Norwegian time" with scenarios {
       "car    bridge (A)  2024-05-31T06:00+02:00  2024-05-31T07:30+02:00    1:30  no",
       "car    bridge (A)  2024-05-31T23:00+02:00  2024-06-01T01:30+02:00    2:30  yes",
     ]
+  })
+}
+
+test "every report agrees with a model that counts single minutes" (case: model.Case)
+    with scenarios {
+  set_time_limit(120s)
+  with_tool(() => {
+    write_file("plan", case.plan_text())
+    write_file("wind", case.wind_text())
+    write_file("traffic", model.varied_traffic_text())
+    write_file("ferry", case.ferry_text())
+    expected = case.reports()
+    expect rows("--ferry ferry") == expected.comparison
+    expect rows("--ferry ferry --report seasons") == expected.seasons
+    expect rows("--ferry ferry --report closures") == expected.closures
   })
 }
 
