@@ -47,3 +47,35 @@ test "the earliest and the latest day have 24 hours" {
   slots = slots_on(each("0001-01-01", "9998-12-31"))
   expect slots.size == 24 and slots[0].hour == 0
 }
+
+// Summer time runs from 01:00 UTC on the last Sunday of March to the same time in October.
+fn is_summer_time(moment: Moment, year: Int) -> Bool {
+  [starts, ends] = ["03", "10"].map(month => {
+    last_day = date("{year}-{month}-31")
+    time.parse("{year}-{month}-{31 - last_day.weekday() % 7}T01:00:00Z") else panic("that's a time")
+  }) else panic("there are two months")
+
+  starts <= moment < ends
+}
+
+test "every hour of a year has the clock, season and kind of day that UTC gives it" {
+  year = each(1996, 2021, 2037, 2038, 2100, 9998)
+  days = Days { first_day: date("{year}-01-01"), last_day: date("{year}-12-31") }
+  extra = [date("{year}-12-24"), date("{year}-07-01"), date("{year}-07-02")]
+  for slot in Calendar.new(days, [23, 0, 7, 8, 16], extra).slots {
+    start = moment_of(slot.period.from)
+    local = "{start + if is_summer_time(start, year) { 2h } else { 1h }}"
+    day = date(local[..10])
+    is_holiday = holidays.is_day_off(day) or extra.has(day)
+    expect slot.period.minutes() == 60 and slot.hour == local[11..13].to_int()
+    expect slot.season == Season.all[day.month % 12 / 3]
+    expect (slot.day == :holiday) == is_holiday
+    expect slot.is_rush == (not is_holiday and slot.hour is 0 | 7 | 8 | 16 | 23)
+  }
+}
+
+test "slots follow the clock's hours after the change to standard time" {
+  days = Days { first_day: date("1893-01-01"), last_day: date("1895-12-31") }
+  last = Calendar.new(days, []).slots.last() else panic("three years have hours")
+  expect last.hour == 23 and last.period.minutes() == 60
+}

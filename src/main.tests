@@ -80,6 +80,16 @@ test "without a ferry log, there's no ferry and no time shared with it" with sce
   })
 }
 
+test "one record may stand for days, and half a hundredth of a percent rounds up" with scenarios {
+  with_tool(() => {
+    write_file("plan", plan_text.replace("1440", "100000"))
+
+    // A closes for 90 of the 2,880 minutes, which is 3.125%.
+    write_file("wind", wind_text.lines()[..4].join("\n"))
+    expect rows("")[0] == "car,bridge (A),2790,90,0,3.13,360,30,,1,90,no"
+  })
+}
+
 const readme: [u8] = embed "../README.md"
 const example = embed "../example/"
 

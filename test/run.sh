@@ -41,6 +41,10 @@ END
 "$PROGRAM" plan.json wind.csv traffic.csv --csv > out
 diff expected out
 
+# The table for people has the same times, in hours.
+"$PROGRAM" plan.json wind.csv traffic.csv > out
+grep -q "^truck  bridge (A)  392654:30  27394:30  18263:00 " out
+
 "$PROGRAM" plan.json wind.csv traffic.csv --csv --report closures > out
 [ "$(wc -l < out)" -eq $((days + 1)) ]
 

@@ -9,6 +9,19 @@ test "wind rows become readings, and 360 degrees is north" {
   ]
 }
 
+test "every speed and direction is read as written, and a fraction of a degree is dropped" {
+  for degrees in 0..360 {
+    speed = Speed.units(degrees * 33)
+    expect readings("1970-01-01T00:00Z,{speed},{degrees}.99\n")
+      == [Reading { from: 0, to: 10, speed, direction: degrees }]
+  }
+}
+
+test "a word for missing data isn't taken for calm, or for north" {
+  word = each("NaN", "NA", "null", "-", "x")
+  expect readings("1970-01-01T00:00Z,{each("{word},90", "5,{word}")}\n") fails Invalid { .. }
+}
+
 test "an empty cell is a missing value" {
   expect readings("1970-01-01T00:00Z,,90\n1970-01-01T00:10Z,0,\n")
     == [Reading { from: 10, to: 20, speed: 0, direction: none }]
@@ -48,6 +61,14 @@ test "each class has each hour exactly once" {
   }
 
   expect read_traffic(cars(23, each("car,23,,1", "car,23,1,1000000.01"))) fails Invalid { .. }
+}
+
+test "a class has a name, and may have up to a million vehicles an hour" {
+  expect read_traffic(cars(24, ",0,1,1")) fails Invalid {
+    message: "line 26: class is '', but has to be a name",
+  }
+
+  expect read_traffic(cars(23, "car,23,1000000,0")).get("car")?.workday[23] == 1_000_000
 }
 
 test "a cancellation ends after it starts" {
