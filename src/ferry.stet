@@ -19,7 +19,6 @@ pub fn FerryLog.timeline(self, period: Period) -> Timeline {
   var timeline = Timeline.new(period.from)
   sorted = @cancellations.sorted_by(each => each.from)
   for index, cancellation in sorted {
-    invariant timeline.from == period.from and timeline.to <= period.to
     invariant every minute in period.from..timeline.to {
       timeline.state_at(minute) == @state_at(minute)
     }

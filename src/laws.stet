@@ -138,11 +138,13 @@ pub proof fn comparison_is_open_only_after_calm_records(
       }
   }
 
-  // The rule saw a calm reading in that minute, and the reading is a record's.
   prove study.is_under(policy, outcome)
 
   if policy.limits.get(outcome.vehicle_class) is some(limits) {
+    // The rule saw a calm reading in that minute.
     prove Rule { limits, calm_minutes: policy.calm_minutes }.sees_calm(study.wind, earlier)
+
+    // That reading is a record's.
     each_minute_has_its_records_wind(records, record_minutes, study.wind, earlier)
   }
 }

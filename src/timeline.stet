@@ -87,6 +87,7 @@ pub fn Timeline.tally(self, part: Period) -> Tally {
   var tally = Tally {}, now = part.from
   var at = @spans.partition_point(span => span.to <= part.from)
   while now < part.to {
+    // `at` is the span that `now` is in.
     invariant if now < part.to {
       0 <= at < @spans.size and @spans[at].from <= now < @spans[at].to
     }
@@ -144,20 +145,8 @@ pub fn Timeline.closures(self) -> List<Closure> {
 
   var closures = List<Closure>()
   for index, span in @spans {
-    invariant every closure in closures { @has_closure(closure) }
-    invariant every i in 0..index {
-      if @spans[i].state == :closed {
-        any closure in closures {
-          closure.period.from == @spans[i].from and closure.period.to == @spans[i].to
-        }
-      }
-    }
-
     invariant index == @spans.size
       or every closure in closures { closure.period.to <= @spans[index].from }
-    invariant every i in 0..closures.size {
-      every j in 0..i { closures[j].period.to <= closures[i].period.from }
-    }
 
     if span.state != :closed { continue }
     proof states_around_span(self, index)
@@ -200,8 +189,6 @@ pub fn Timeline.longest_closure(self) -> Closure? {
         closure.period.from <= run.from and run.to <= closure.period.to
       }
     }
-  } by {
-    prove @state_at(run.from) == :closed
   }
 
   closures.min_by(closure => -closure.period.minutes())
@@ -276,11 +263,7 @@ proof fn states_around_span(timeline: Timeline, at: Int) {
     state_in_span(timeline.spans, at - 1, span.from - 1)
   }
 
-  if at + 1 == timeline.spans.size {
-    span_of_state(timeline.spans, span.to)
-  } else {
-    state_in_span(timeline.spans, at + 1, span.to)
-  }
+  if at + 1 < timeline.spans.size { state_in_span(timeline.spans, at + 1, span.to) }
 }
 
 proof fn state_in_span(spans: [Span], at: Int, minute: Int) {
