@@ -44,11 +44,11 @@ pub fn Plan.study(
   take cancellations: List<Period>?,
 ) -> Study {
   claim result.calendar.period == @period.period()
-  claim result.wind == wind and identical(result.traffic, traffic)
+  claim result.wind == old wind and identical(result.traffic, old traffic)
   claim result.policies.size == @policies.size
     and every i, entry in @policies { entry.describes(result.policies[i]) }
 
-  claim result.ferry?.cancellations == cancellations
+  claim result.ferry?.cancellations == old cancellations
   claim if result.ferry is some(log) {
     log.kept == if @ferry_period is some(days) { days.period() } else { result.calendar.period }
   }
