@@ -42,3 +42,6 @@ SPEC.md is silent on these. Each has an answer for now, which the study group sh
 - The ferry has the bridge's traffic, and its cancellations stop every class. Those that overlap or
   touch are one closure. Outside `ferry_period` it's unknown, except in a listed cancellation.
 - Every policy has to name just the classes that the traffic has.
+- A plan that gives a class or a field twice is refused.
+- Of several closures that are equally long, the first is reported as the longest.
+- Vehicles delayed and percent closed round a half up.

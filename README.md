@@ -74,22 +74,54 @@ test "ten minutes of westerly gale close the bridge for forty" {
 ```
 
 ## What's proved
-For any wind readings, limits and calm period (src/laws.stet, and the claims beside the code):
+The proofs start from the plan, records, traffic and cancellations as they were read, and end at the
+outcomes that `compare` returns. They're in src/laws.stet and in the claims beside the code.
+
+**The spec's three rules** hold of those outcomes, for any records, limits and calm period:
 - The bridge never reopens until the full calm period has passed. A minute is open exactly when it
-  and the whole calm period before it have readings below the limit, so a gap never counts as open.
-- A minute is closed exactly when a reading reached the limit in it, or within the calm period before.
-- Open, closed and unknown minutes add up exactly to the study period in each outcome that the
-  comparison returns. Each minute is counted once, under the season and kind of hour that the
-  calendar gives it.
-- Lowering a wind limit, general or in a sector, never reduces the closed time that a rule gives, in
-  the whole study or any part of it. Nor does a longer calm period.
+  and the whole calm period before it have fresh records below the class's limit, so missing weather
+  never counts as open.
+- Open, closed and unknown minutes add up exactly to the study period. Each minute is counted once,
+  under the season and kind of hour that the calendar gives it.
+- Lowering a wind limit, general or in a sector, never reduces a class's closed time, its vehicles
+  delayed or its longest closure. Nor does a longer calm period.
+
+**Each step on the way:**
+- Every policy in the plan reaches the study with its own calm period, classes and sectors. The
+  ferry's log covers `ferry_period`, or else the whole study.
+- A minute has the wind of its latest record while that's fresh, and otherwise none. Records that
+  have been read are refused exactly when two disagree about one minute.
+- A minute is closed exactly when the wind reached the limit in it, or within the calm period before.
+- The ferry is closed in a cancellation, open in the rest of its log's time, and otherwise unknown.
+- Each class gets an outcome under each policy and on any ferry, with its own limits and traffic,
+  and there are no others. `compare` refuses a study exactly when a policy's classes aren't the
+  traffic's.
+
+**The figures:**
+- Vehicles delayed are a sixtieth of the hour's traffic for each closed minute, by the hour and kind
+  of day that the calendar gives it. The sum is exact, and is then rounded to the nearest vehicle.
+- The closures are the unbroken runs of closed minutes, each listed once and in order. One may be
+  longer exactly when it borders on unknown time or an end of the study. The longest closure is the
+  first of the longest runs.
+- The time with the ferry is the number of minutes in which both were closed.
 
 ## What's only tested
-- Reading the files, and turning records into readings.
-- The calendar's clock changes, holidays, seasons and rush hours.
-- Vehicles delayed, the list of closures and the longest one, and the ferry's figures.
-- That the comparison gives each class its own limits and traffic, and the printed reports.
+- Reading the files, and main's passing them and `record_minutes` on to the library.
+- When the study's days start and end, and which clock hour, season, kind of day and rush hour each
+  minute has. That includes the plan's `rush_hours` and `extra_holidays`. Of the calendar, it's only
+  proved that its hours cover the study with no gap or overlap.
+- The order of the outcomes, and which record or class a refusal names.
+- The printed reports, including *percent closed* and *in rush*, which are worked out there.
 
-Closures, readings, delays and the ferry are also compared with minute-by-minute models on generated
-input, and test/run.sh puts fifty years of records through the built program. Overflow and indexes
-are checked at run time where they aren't proved.
+All three reports are compared with a minute-by-minute model (src/model.tests), by running the
+command on generated two-day studies. Closures, readings, delays and the ferry have such models of
+their own. A test checks the table above against example/, and test/run.sh puts fifty years of
+records through the built program.
+
+## What's checked at run time
+The ranges of speeds, directions, traffic and dates are checked as they're read, and so is that no
+two policies in a plan have one name. The proofs that pick out an outcome by its policy's name
+assume that, so a caller who builds a `Study` directly should keep the names apart.
+
+Overflow and indexes are checked where they aren't proved. The proofs cover the calls that return,
+and don't rule out a panic.
