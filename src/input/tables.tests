@@ -77,3 +77,10 @@ test "a cancellation ends after it starts" {
   expect read_cancellations("from,to\n") == []
   expect read_cancellations("from,to\n1970-01-01T00:40Z,1970-01-01T00:40Z\n") fails Invalid { .. }
 }
+
+test "1.200 vehicles in a Norwegian spreadsheet isn't taken for 1.2" {
+  expect read_traffic(cars(23, "car,23,1.200,0").replace(",", ";")) fails Invalid {
+    message: "line 25: workday is '1.200', but has to be without a mark between its thousands, "
+      + "or have at most two decimals",
+  }
+}
