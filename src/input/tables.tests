@@ -84,3 +84,35 @@ test "1.200 vehicles in a Norwegian spreadsheet isn't taken for 1.2" {
       + "or have at most two decimals",
   }
 }
+
+// The ways that a table is written. One with tabs may come from either kind of computer.
+table Style    | separator: Str | decimal_mark: Str | thousands_mark: Str {
+  english      | ","            | "."               | ","
+  norwegian    | ";"            | ","               | "."
+  spaced       | ";"            | ","               | " "
+  english_tabs | "\t"           | "."               | ","
+  nordic_tabs  | "\t"           | ","               | "."
+}
+
+// Returns none if the table is refused.
+fn flow_in(style: Style, cell: Str) -> Flow? {
+  text = cars(23, "car,23,CELL,0").replace(",", style.separator).replace("CELL", "\"{cell}\"")
+  traffic = read_traffic(text) catch _ { return none }
+  traffic.get("car")?.workday[23]
+}
+
+type Vehicles = Int where 0 <= it < 1_000_000
+type Hundredths = Int where 0 <= it < 100
+
+test "however its thousands are marked, traffic is read as it was meant or is refused" (
+  style: Style,
+  vehicles: Vehicles,
+  hundredths: Hundredths?,
+) {
+  meant = Flow.units(100 * vehicles + (hundredths else 0))
+  fraction = hundredths.map(known => "{style.decimal_mark}{known.zero_pad(2)}") else ""
+  expect flow_in(style, "{vehicles}{fraction}") == meant
+
+  grouped = vehicles.with_commas().replace(",", style.thousands_mark)
+  if flow_in(style, "{grouped}{fraction}") is some(found) { expect found == meant }
+}
