@@ -33,6 +33,8 @@ SPEC.md is silent on these. Each has an answer for now, which the study group sh
 - Times have to be on whole minutes, and a study's years from 1 to 9998.
 - In a table, digits after the second decimal are dropped. A point is always a decimal mark, and so
   is a comma unless commas separate the cells. A limit with more than two decimals is refused.
+- Traffic that could have a mark between its thousands is refused: `1.200` unless commas separate the
+  cells, and `1,200` unless semicolons do.
 - Winter is December to February, and each later season is the next three months.
 - Public holidays are today's, in every year. Christmas Eve and New Year's Eve aren't among them.
 - The hour that's repeated when the clocks go back has its traffic twice.

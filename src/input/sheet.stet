@@ -10,14 +10,14 @@ pub Invalid is Shown {
   fn text(self) -> Text { @message }
 }
 
-pub type Row { reader: csv.Reader, has_decimal_comma: Bool }
+pub type Row { reader: csv.Reader, separator: csv.Separator }
 
 // Calls `visit` on each row below the header, which has to name these columns. It may have others.
 pub fn each_row(text: Str, columns: [Str], visit: fn(Row) fails Invalid) {
   // A Norwegian spreadsheet separates cells by semicolons, and writes 12,5 for 12.5.
   separator = csv.guess_separator(text)
   {
-    var row = Row { reader: csv.named_reader(text, separator), has_decimal_comma: separator != ',' }
+    var row = Row { reader: csv.named_reader(text, separator), separator }
     row.reader.rename_columns(name => name.trim().lower_ascii())
     if columns.first_where(column => not row.reader.names.has(column)) is some(missing) {
       fail Invalid { message: "the header has no column '{missing}'" }
@@ -54,7 +54,7 @@ pub fn Row.minute(self, column: Str) -> Minute {
 // can't take a wind across a limit, since limits are in hundredths too.
 pub fn Row.hundredths(self, column: Str) -> Int? {
   text = @cell(column)
-  (whole, after_mark) = text.cut(if @has_decimal_comma and text.has(',') { ',' } else { '.' })
+  (whole, after_mark) = text.cut(if @separator != ',' and text.has(',') { ',' } else { '.' })
   var units = try Int.of(try whole.parse_digits(10))?.checked_mul(100)
   if after_mark is some(fraction) {
     if fraction.is_empty() or not fraction.bytes.all(byte => byte.is_digit()) { return none }
@@ -62,4 +62,14 @@ pub fn Row.hundredths(self, column: Str) -> Int? {
   }
 
   units
+}
+
+// Whether a number such as 1.200 could mean 1200. A point is surely a decimal mark only where
+// commas separate the cells, and a comma only where semicolons do.
+pub fn Row.may_mark_thousands(self, column: Str) -> Bool {
+  text = @cell(column)
+  mark: Ascii = if text.has(',') { ',' } else { '.' }
+  if (@separator, mark) is (',', '.') | (';', ',') { return false }
+  (whole, some(rest)) = text.cut(mark) else return false
+  whole.size <= 3 and not whole.starts_with("0") and rest.size == 3
 }

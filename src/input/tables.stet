@@ -67,7 +67,11 @@ pub fn read_traffic(text: Str) -> Map<Text, Traffic> {
 }
 
 fn flow(row: Row, column: Str) -> Flow {
-  if row.hundredths(column) is some(units) and units <= 1_000_000_00 { return Flow.units(units) }
+  if row.hundredths(column) is some(units) and units <= 1_000_000_00 {
+    if not row.may_mark_thousands(column) { return Flow.units(units) }
+    fail row.expected(column, "without a mark between its thousands, or have at most two decimals")
+  }
+
   fail row.expected(column, "from 0 to 1000000 vehicles")
 }
 

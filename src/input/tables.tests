@@ -116,3 +116,10 @@ test "however its thousands are marked, traffic is read as it was meant or is re
   grouped = vehicles.with_commas().replace(",", style.thousands_mark)
   if flow_in(style, "{grouped}{fraction}") is some(found) { expect found == meant }
 }
+
+test "three decimals are read wherever they can't be thousands" {
+  expect flow_in(:english, "1.234") == 1.23 and flow_in(:norwegian, "1,234") == 1.23
+  style = each(Style.all)
+  expect flow_in(style, "0.125") == 0.12 and flow_in(style, "1234.567") == 1234.56
+  expect flow_in(style, "1.2345") == 1.23
+}
