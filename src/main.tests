@@ -199,3 +199,26 @@ test "a damaged file is read or refused, and never crashes the reader" (
     expect not refusal.message.is_empty()
   }
 }
+
+fn expect_same_ferry(contents: [u8]) {
+  write_file("other", contents)
+  expect rows("--ferry other") == rows("--ferry ferry")
+}
+
+const cancellation = "2024-05-31T07:10+02:00;2024-05-31T10:10+02:00"
+
+test "other columns may share a name" with scenarios {
+  with_tool(() => expect_same_ferry("from;to;quay;quay\n{cancellation};Halhjem;Sandvikvåg\n"))
+}
+
+test "commas in another column don't change the separator" with scenarios {
+  with_tool(() => {
+    expect_same_ferry("from;to;cause, ship, quay, route\n{cancellation};wind, Lysefjord, Halhjem\n")
+  })
+}
+
+test "a table may be in Windows-1252, as Excel saves it in Norway" with scenarios {
+  with_tool(() => {
+    expect_same_ferry(concat(["from;to;", [0xe5], "rsak\r\n{cancellation};v", [0xe6], "r\r\n"]))
+  })
+}
