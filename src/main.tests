@@ -222,3 +222,47 @@ test "a table may be in Windows-1252, as Excel saves it in Norway" with scenario
     expect_same_ferry(concat(["from;to;", [0xe5], "rsak\r\n{cancellation};v", [0xe6], "r\r\n"]))
   })
 }
+
+table Mark  | text: Str {
+  comma     | ","
+  semicolon | ";"
+  tab       | "\t"
+  bar       | "|"
+  quote     | "\""
+  newline   | "\n"
+  space     | " "
+  digit     | "1"
+  letter    | "å"
+}
+
+type Separator = Mark where it is :comma | :semicolon | :tab | :bar
+type Encoding = utf8 | utf8_with_bom | windows_1252
+data OtherColumn { position: u8, name: List<Mark>, cell: List<Mark> }
+
+// Writes the ferry's log as a spreadsheet would, with other columns around its own.
+fn ferry_with(others: [OtherColumn], separator: Separator, encoding: Encoding) -> List<u8> {
+  var lines = ferry_text.lines().map(line => line.split(',').map(cell => Text(cell)))
+  for other in others {
+    at = Int(other.position) % (lines[0].size + 1)
+    for index, marks in [other.name, other.cell] {
+      text = marks.map(mark => mark.text).join("")
+      is_quoted = marks.any(mark => mark == separator or mark is :quote | :newline)
+      lines[index].insert(at, if is_quoted { "\"{text.replace("\"", "\"\"")}\"" } else { text })
+    }
+  }
+
+  text = lines.map(cells => cells.join(separator.text) + "\r\n").join("")
+  match encoding {
+    :utf8 => copy text.bytes
+    :utf8_with_bom => concat(["\u{feff}", text])
+    :windows_1252 => text.char_list().map(letter => u8(Int(letter)))
+  }
+}
+
+test "other columns make no difference, whatever is in them" (
+  others: List<OtherColumn>,
+  separator: Separator,
+  encoding: Encoding,
+) with scenarios {
+  with_tool(() => expect_same_ferry(ferry_with(others, separator, encoding)))
+}
