@@ -45,7 +45,8 @@ file, 2 for a wrong command line or a file that can't be read, and 3 if output w
 A class has a `limit` in m/s, and may have `sectors` whose own limits replace it. A sector runs
 clockwise from `from` degrees up to but not including `to`. Where sectors overlap, the lowest applies.
 
-**The tables** are CSV with a header, separated by commas or semicolons. Other columns are ignored.
+**The tables** are CSV with a header, separated by commas, semicolons, tabs or bars. Other columns
+are ignored. A file that isn't UTF-8 is read as Latin-1, which gets Excel's æ, ø and å right.
 Times need an offset, as in `2024-01-31T07:10Z` or `2024-01-31T08:10+01:00`.
 
 | Table | Columns |

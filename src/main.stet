@@ -25,8 +25,16 @@ Options is cli.Cli {
 type Report = comparison | seasons | closures
 
 fn load<T: Owned>(file: cli.File, parse: fn(Str) -> T fails Invalid) -> T {
-  text = io.read_text(file.path())
-  parse(text) catch e { fail Invalid { message: "{file.text()}: {e.message}" } }
+  contents = io.read(file.path())
+  {
+    if contents.utf8() is some(text) { return parse(text) }
+
+    // Excel saves CSV in Windows-1252, whose Norwegian letters are Latin-1's. A wrong guess can't
+    // change a figure, since numbers and times are ASCII, and classes have to match the plan's.
+    parse(Text.from_latin1(contents.strip_prefix("\u{feff}") else contents))
+  } catch e {
+    fail Invalid { message: "{file.text()}: {e.message}" }
+  }
 }
 
 fn load_study(options: Options) -> Study {

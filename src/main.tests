@@ -236,8 +236,10 @@ table Mark  | text: Str {
 }
 
 type Separator = Mark where it is :comma | :semicolon | :tab | :bar
-type Encoding = utf8 | utf8_with_bom | windows_1252
+type Encoding = utf8 | utf8_with_bom | windows_1252 | windows_1252_after_bom
 data OtherColumn { position: u8, name: List<Mark>, cell: List<Mark> }
+
+fn in_windows_1252(text: Str) -> List<u8> { text.char_list().map(letter => u8(Int(letter))) }
 
 // Writes the ferry's log as a spreadsheet would, with other columns around its own.
 fn ferry_with(others: [OtherColumn], separator: Separator, encoding: Encoding) -> List<u8> {
@@ -255,7 +257,8 @@ fn ferry_with(others: [OtherColumn], separator: Separator, encoding: Encoding) -
   match encoding {
     :utf8 => copy text.bytes
     :utf8_with_bom => concat(["\u{feff}", text])
-    :windows_1252 => text.char_list().map(letter => u8(Int(letter)))
+    :windows_1252 => in_windows_1252(text)
+    :windows_1252_after_bom => concat(["\u{feff}", in_windows_1252(text)])
   }
 }
 
@@ -265,4 +268,12 @@ test "other columns make no difference, whatever is in them" (
   encoding: Encoding,
 ) with scenarios {
   with_tool(() => expect_same_ferry(ferry_with(others, separator, encoding)))
+}
+
+test "a class in Windows-1252 is the plan's class in UTF-8" with scenarios {
+  with_tool(() => {
+    write_file("plan", plan_text.replace("car", "høy bil"))
+    write_file("traffic", in_windows_1252(traffic_text().replace("car", "høy bil")))
+    expect rows("")[0] == "høy bil,bridge (A),2520,240,120,8.70,465,30,,2,150,yes"
+  })
 }

@@ -10,27 +10,58 @@ pub Invalid is Shown {
   fn text(self) -> Text { @message }
 }
 
-pub type Row { reader: csv.Reader, separator: csv.Separator }
+pub type Row { reader: csv.Reader, names: List<Text>, separator: csv.Separator }
 
-// Calls `visit` on each row below the header, which has to name these columns. It may have others.
+// A Norwegian spreadsheet separates cells by semicolons, and writes 12,5 for 12.5.
+const separators: List<csv.Separator> = [',', ';', '\t', '|']
+
+// Calls `visit` on each row below the header, which has to name each of these columns once. Any
+// others are ignored, so they have no say in the separator, and may share a name.
 pub fn each_row(text: Str, columns: [Str], visit: fn(Row) fails Invalid) {
-  // A Norwegian spreadsheet separates cells by semicolons, and writes 12,5 for 12.5.
-  separator = csv.guess_separator(text)
+  separator = separators.max_by(tried => columns_found(text, tried, columns))
+    else panic("there are four separators")
   {
-    var row = Row { reader: csv.named_reader(text, separator), separator }
-    row.reader.rename_columns(name => name.trim().lower_ascii())
-    if columns.first_where(column => not row.reader.names.has(column)) is some(missing) {
-      fail Invalid { message: "the header has no column '{missing}'" }
+    var row = header(text, separator)
+    for column in columns {
+      match row.names.count(name => name == column) {
+        0 => fail Invalid { message: "the header has no column '{column}'" }
+        1 => {}
+        else => fail Invalid { message: "the header has more than one column '{column}'" }
+      }
     }
 
-    while row.reader.next() { visit(row) }
+    while row.reader.next() {
+      // A decimal comma among commas would otherwise move the later cells into the wrong columns.
+      if row.reader.row.size != row.names.size {
+        fail csv.ParseError { line: row.reader.line, kind: :wrong_cell_count }
+      }
+
+      visit(row)
+    }
   } catch csv.ParseError(e) {
     fail Invalid { message: "{e}" }
   }
 }
 
+fn header(text: Str, separator: csv.Separator) -> Row {
+  var reader = csv.reader(text, separator)
+  names: List<Text> = if reader.next() {
+    reader.row.map(name => name.trim().lower_ascii())
+  } else {
+    []
+  }
+
+  Row { reader, names, separator }
+}
+
+// With the wrong separator, the header may not be valid CSV, which ranks below finding no column.
+fn columns_found(text: Str, separator: csv.Separator, columns: [Str]) -> Int {
+  row = header(text, separator) catch _ { return -1 }
+  columns.count(column => row.names.has(column))
+}
+
 pub fn Row.cell(self, column: Str) -> Str {
-  (@reader.get(column) else panic("each_row wasn't told of this column")).trim()
+  @reader.row[@names.find(column) else panic("each_row wasn't told of this column")].trim()
 }
 
 pub fn Row.invalid(self, reason: Str) -> Invalid {

@@ -25,7 +25,10 @@ test "a comma is a decimal mark only where it doesn't separate cells" {
 }
 
 test "a file that isn't the expected table is refused" {
-  expect numbers(each("", "m\n1\n")) fails Invalid { message: "the header has no column 'n'" }
+  expect numbers(each("", "m\n1\n", `"a";"b"`)) fails Invalid {
+    message: "the header has no column 'n'",
+  }
+
   expect numbers("n,m\n1,2\n3\n") fails Invalid { .. }
 }
 
@@ -33,4 +36,23 @@ test "a time has an offset, and is on a whole minute" {
   expect minute(each("1970-01-01T01:10Z", "1970-01-01 02:10:00.000+01:00")) == 70
   expect minute("1969-12-31T23:59:00Z") == -1
   expect minute(each("1970-01-01T01:10", "1970-01-01T01:10:30Z", "noon")) fails Invalid { .. }
+}
+
+test "a column that's needed can't be given twice, since one of the two would be lost" {
+  expect numbers("n,x, N\n1,2,3\n") fails Invalid {
+    message: "the header has more than one column 'n'",
+  }
+}
+
+test "a row with too few or too many cells is refused, with its line" {
+  expect numbers("n,m\n1,2\n\n{each("3", "3,5,4")}\n") fails Invalid {
+    message: "{csv.ParseError { line: 4, kind: :wrong_cell_count }}",
+  }
+}
+
+test "the column that's missing is the one that's named, with any separator" {
+  header = "time,wind,direction\n".replace(",", each(",", ";", "\t", "|"))
+  expect each_row(header, ["time", "speed", "direction"], _ => {}) fails Invalid {
+    message: "the header has no column 'speed'",
+  }
 }
