@@ -277,3 +277,13 @@ test "a class in Windows-1252 is the plan's class in UTF-8" with scenarios {
     expect rows("")[0] == "høy bil,bridge (A),2520,240,120,8.70,465,30,,2,150,yes"
   })
 }
+
+test "a second ferry log is refused, since the first one's cancellations would be lost"
+    with scenarios {
+  with_tool(() => {
+    write_file("later", "from,to\n")
+    result = run_command("plan wind traffic --ferry ferry --ferry later")
+    expect result.exit_code == 2 and result.stdout == ""
+    expect result.stderr.contains("--ferry was given twice")
+  })
+}
