@@ -47,3 +47,4 @@ SPEC.md is silent on these. Each has an answer for now, which the study group sh
 - A plan that gives a class or a field twice is refused.
 - Of several closures that are equally long, the first is reported as the longest.
 - Vehicles delayed and percent closed round a half up.
+- An option that's given twice is refused, so the ferry's cancellations have to be in one file.

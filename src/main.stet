@@ -50,7 +50,7 @@ fn complain(exit_code: u8, message: Str) -> u8 {
 }
 
 fn main() -> u8 {
-  options = cli.read<Options>("bridge-wind") catch e { return cli.report(e) }
+  options = cli.read<Options>("bridge-wind", reject_repeats: true) catch e { return cli.report(e) }
   outcomes = load_study(options).compare() catch e {
     return match e {
       Invalid(invalid) => complain(1, invalid.message)
