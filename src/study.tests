@@ -64,6 +64,16 @@ test "a class that a policy or the traffic leaves out is refused" {
     .compare() fails :no_traffic("p", "bus")
 }
 
+test "two policies with one name are refused, since their outcomes couldn't be told apart" {
+  study = windy_day([
+    policy("p", 30, [("car", 20), ("truck", 20)]),
+    policy("q", 30, [("car", 25), ("truck", 25)]),
+    policy("p", 0, [("car", 30), ("truck", 30)]),
+  ])
+  complaint = "{study.compare().size} outcomes" catch e { "{e}" }
+  expect complaint == "two policies have the name 'p'"
+}
+
 type Breeze = Int where 18 <= it <= 22
 type Hour = Int where 0 <= it < 24
 
