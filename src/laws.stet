@@ -104,10 +104,9 @@ spec fn is_no_more_open(a: Timeline, b: Timeline, minute: Int) -> Bool {
 
 // The rest are about what the comparison returns, which is what the command prints.
 
-// The outcome is under this policy's name, which no other policy of the study has.
+// The outcome is under the name of this policy, which is one of the study's.
 spec fn is_named_for(outcome: Outcome, policy: Policy, study: Study) -> Bool {
-  outcome.crossing == :bridge(policy.name)
-    and every other in study.policies { other.name != policy.name or identical(other, policy) }
+  outcome.crossing == :bridge(policy.name) and any own in study.policies { identical(own, policy) }
 }
 
 // From the records to the comparison: an open minute, and each minute of the calm period before it,
