@@ -95,8 +95,8 @@ outcomes that `compare` returns. They're in src/laws.stet and in the claims besi
 - A minute is closed exactly when the wind reached the limit in it, or within the calm period before.
 - The ferry is closed in a cancellation, open in the rest of its log's time, and otherwise unknown.
 - Each class gets an outcome under each policy and on any ferry, with its own limits and traffic,
-  and there are no others. `compare` refuses a study exactly when a policy's classes aren't the
-  traffic's.
+  and there are no others. `compare` refuses a study exactly when two policies have one name, or a
+  policy's classes aren't the traffic's.
 
 **The figures:**
 - Vehicles delayed are a sixtieth of the hour's traffic for each closed minute, by the hour and kind
@@ -120,9 +120,7 @@ their own. A test checks the table above against example/, and test/run.sh puts 
 records through the built program.
 
 ## What's checked at run time
-The ranges of speeds, directions, traffic and dates are checked as they're read, and so is that no
-two policies in a plan have one name. The proofs that pick out an outcome by its policy's name
-assume that, so a caller who builds a `Study` directly should keep the names apart.
+The ranges of speeds, directions, traffic and dates are checked as they're read.
 
 Overflow and indexes are checked where they aren't proved. The proofs cover the calls that return,
 and don't rule out a panic.

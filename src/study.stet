@@ -41,14 +41,16 @@ pub data Outcome {
   closed_with_ferry: Int?,
 }
 
-// A policy and the traffic don't name the same vehicle classes.
+// A policy has another's name, or doesn't name the same vehicle classes as the traffic.
 pub type Mismatch =
+  | same_name(policy: Text)
   | no_limits(policy: Text, vehicle_class: Text)
   | no_traffic(policy: Text, vehicle_class: Text)
 
 pub Mismatch is Shown {
   fn text(self) -> Text {
     match self {
+      :same_name(policy) => "two policies have the name '{policy}'"
       :no_limits(policy, class) => "policy '{policy}' has no limits for the class '{class}'"
       :no_traffic(policy, class) =>
         "policy '{policy}' has the class '{class}', which has no traffic"
@@ -58,7 +60,8 @@ pub Mismatch is Shown {
 
 // For each vehicle class in turn, returns its outcome under each policy and then on the ferry.
 pub fn Study.compare(self) -> List<Outcome> {
-  claim succeeds == every policy in @policies { @has_classes_of(policy) }
+  claim succeeds
+    == (@has_distinct_names() and every policy in @policies { @has_classes_of(policy) })
   claim if succeeds {
     every outcome in result {
       @adds_up(outcome) and @has_figures(outcome) and @has_time_with_ferry(outcome)
@@ -84,6 +87,10 @@ pub fn Study.compare(self) -> List<Outcome> {
   for index, policy in @policies {
     invariant every i in 0..index {
       every class, _ in @policies[i].limits { @traffic.has(class) }
+    }
+
+    if @policies[..index].any(earlier => earlier.name == policy.name) {
+      fail Mismatch.same_name(policy.name)
     }
 
     if policy.limits.keys().first_where(class => not @traffic.has(class)) is some(class) {
@@ -116,6 +123,12 @@ pub fn Study.compare(self) -> List<Outcome> {
   }
 
   outcomes
+}
+
+pub spec fn Study.has_distinct_names(self) -> Bool {
+  every i in 0..@policies.size {
+    every j in 0..i { @policies[j].name != @policies[i].name }
+  }
 }
 
 pub spec fn Study.has_classes_of(self, policy: Policy) -> Bool {
