@@ -96,3 +96,8 @@ test "a minute is known just when the best and the worst weather in the gaps agr
     expect state == if best[minute] { :closed } else if worst[minute] { :unknown } else { :open }
   }
 }
+
+test "a calm period that's meant as forever is waited out, if a rule can have it" {
+  calm_minutes = CalmMinutes.of(each(5_000_000_000, Int.max_value())) else return
+  expect draw("..G..", calm_minutes) == "uuccc"
+}
