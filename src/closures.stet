@@ -1,4 +1,7 @@
 // Applies a closure rule to the wind.
+
+must only panic explicitly
+
 import ./limits { Limits }
 import ./period { Minute, Period }
 import ./timeline { State, Timeline }

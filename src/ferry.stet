@@ -1,4 +1,7 @@
 // The existing ferry, as a timeline that can be measured just as the bridge's is.
+
+must only panic explicitly
+
 import ./period { Period }
 import ./timeline { State, Timeline }
 

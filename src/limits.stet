@@ -1,4 +1,7 @@
 // One vehicle class's wind limits, by the direction that the wind comes from.
+
+must only panic explicitly
+
 import ./wind { Direction, Reading, Speed }
 
 pub type SectorEnd = Int where 0 <= it <= 360

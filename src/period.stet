@@ -1,5 +1,7 @@
 // The study counts time in whole minutes, so that every total is exact.
 
+must only panic explicitly
+
 // A point in time, as the number of minutes since the start of 1970 in UTC.
 pub type Minute = Int
 

@@ -1,4 +1,7 @@
 // The state of a crossing in every minute of a period, kept as runs of equal minutes.
+
+must only panic explicitly
+
 import ./period { Minute, Period }
 
 part proofs/timeline

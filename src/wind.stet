@@ -1,4 +1,7 @@
 // Wind records, as readings that each stand for a few minutes.
+
+must only panic explicitly
+
 import ./period { Minute }
 
 // In metres per second. The strongest gust on record is 113, so a higher number is a logger's code
