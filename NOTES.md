@@ -30,7 +30,8 @@ SPEC.md is silent on these. Each has an answer for now, which the study group sh
   below them all, and is otherwise a gap. A record with no speed is a gap.
 - A speed outside 0 to 120 m/s or a direction outside 0 to 360 is refused, since it's a logger's code
   for missing data. So is traffic above a million vehicles an hour. 360 degrees is north.
-- Times have to be on whole minutes, and a study's years from 1 to 9998.
+- Times have to be on whole minutes, and a study's years from 1 to 9998. A calm period or a record
+  lasts at most 10,000 years, which is `period.forever` in the library.
 - In a table, digits after the second decimal are dropped. A point is always a decimal mark, and so
   is a comma unless commas separate the cells. A limit with more than two decimals is refused.
 - Traffic that could have a mark between its thousands is refused: `1.200` unless commas separate the

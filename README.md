@@ -122,5 +122,7 @@ records through the built program.
 ## What's checked at run time
 The ranges of speeds, directions, traffic and dates are checked as they're read.
 
-Overflow and indexes are checked where they aren't proved. The proofs cover the calls that return,
-and don't rule out a panic.
+From the records to a crossing's timeline and its tallies, it's proved that no sum overflows and no
+index is out of range, for any values that the types accept. Elsewhere (the readers, the calendar,
+the losses and the reports) those are checked where they aren't proved, and so is each `require`,
+such as that a tally stays inside its timeline. The proofs don't rule out a panic from those checks.

@@ -3,12 +3,12 @@
 must only panic explicitly
 
 import ./limits { Limits }
-import ./period { Minute, Period }
+import ./period { Minutes, Period }
 import ./timeline { State, Timeline }
 import ./wind { Reading, Wind }
 
 // How long the wind has to stay below the limit before the bridge reopens.
-pub type CalmMinutes = Int where it >= 0
+pub type CalmMinutes = Minutes
 
 pub data Rule { limits: Limits, calm_minutes: CalmMinutes }
 
@@ -86,7 +86,7 @@ pub fn Rule.apply(self, wind: Wind, period: Period) -> Timeline {
   timeline
 }
 
-fn settle(edit timeline: Timeline, period: Period, from: Minute, to: Minute, state: State) {
-  timeline.extend(min(from, period.to), :unknown)
-  timeline.extend(min(to, period.to), state)
+fn settle(edit timeline: Timeline, period: Period, from: Int, to: Int, state: State) {
+  timeline.extend(from.clamp(period.from, period.to), :unknown)
+  timeline.extend(to.clamp(period.from, period.to), state)
 }

@@ -1,4 +1,5 @@
 import ./limits { Sector }
+import ./period { Minute, forever }
 import ./wind { Record }
 
 // One minute's weather, where the limit is 20 m/s from the west and 25 m/s from elsewhere.
@@ -97,7 +98,20 @@ test "a minute is known just when the best and the worst weather in the gaps agr
   }
 }
 
-test "a calm period that's meant as forever is waited out, if a rule can have it" {
-  calm_minutes = CalmMinutes.of(each(5_000_000_000, Int.max_value())) else return
-  expect draw("..G..", calm_minutes) == "uuccc"
+test "a calm period may last forever, and no longer" {
+  expect draw("..G..", forever) == "uuccc"
+  expect CalmMinutes.of(each(forever + 1, Int.max_value())) is none
+}
+
+test "any times that the types accept give a timeline that fills its period" (
+  rows: Map<Minute, Weather>,
+  record_minutes: wind.RecordMinutes,
+  calm_minutes: CalmMinutes,
+  ends: (Minute, Minute),
+) {
+  records = rows.map((at, weather) => weather.record(at))
+  period = Period { from: min(ends.0, ends.1), to: max(ends.0, ends.1) }
+  rule = Rule { limits: Limits.new(20), calm_minutes }
+  tally = rule.apply(Wind.new(records, record_minutes), period).tally(period)
+  expect tally.open + tally.closed + tally.unknown == period.minutes()
 }

@@ -2,7 +2,7 @@
 
 must only panic explicitly
 
-import ./period { Period }
+import ./period { Minute, Period }
 import ./timeline { State, Timeline }
 
 // `kept` is the period for which cancellations were recorded. They may overlap, in any order.
@@ -36,7 +36,7 @@ pub fn FerryLog.timeline(self, period: Period) -> Timeline {
   timeline
 }
 
-fn FerryLog.extend_without_cancellation(self, edit timeline: Timeline, until: Int) {
+fn FerryLog.extend_without_cancellation(self, edit timeline: Timeline, until: Minute) {
   timeline.extend(min(@kept.from, until), :unknown)
   timeline.extend(min(@kept.to, until), :open)
   timeline.extend(until, :unknown)

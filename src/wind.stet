@@ -2,7 +2,7 @@
 
 must only panic explicitly
 
-import ./period { Minute }
+import ./period { Minute, forever }
 
 // In metres per second. The strongest gust on record is 113, so a higher number is a logger's code
 // for missing data, which would otherwise close the bridge.
@@ -12,12 +12,14 @@ pub type Speed = Decimal(2) where 0 <= it <= 120
 pub type Direction = Int where 0 <= it < 360
 
 // How long a record stands if no other follows it.
-pub type RecordMinutes = Int where it >= 1
+pub type RecordMinutes = Int where 1 <= it <= forever
 
 // One row of the records. An instrument that was out of order leaves its value as none.
 pub data Record { at: Minute, speed: Speed?, direction: Direction? }
 
-pub data Reading { from: Minute, to: Minute, speed: Speed, direction: Direction? } where from < to
+// It may end after the last `Minute`.
+pub data Reading { from: Minute, to: Int, speed: Speed, direction: Direction? }
+  where from < to <= from + forever
 
 // The wind is unknown in any minute that no reading covers.
 pub type Wind { pub readonly readings: List<Reading> }

@@ -42,7 +42,8 @@ test "each minute has the wind of the latest record, while that's fresh" (
   }
 }
 
-test "a record that's meant to stand forever lasts until the next, if it can be given that time" {
-  record_minutes = RecordMinutes.of(each(5_000_000_000, Int.max_value())) else return
-  expect Wind.new([record(10, 5), record(99, 6)], record_minutes).readings[0].to == 99
+test "a record may stand forever unless another follows, and no longer" {
+  expect Wind.new([record(10, 5), record(99, 6)], forever).readings.map(reading => reading.to)
+    == [99, 99 + forever]
+  expect RecordMinutes.of(each(forever + 1, Int.max_value())) is none
 }

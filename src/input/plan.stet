@@ -4,14 +4,11 @@ import time { Date }
 import ../calendar { Calendar, Days }
 import ../ferry { FerryLog }
 import ../limits { Limits, Sector, limit_for }
-import ../period { Period }
+import ../period { Minutes, Period }
 import ../study { Policy, Study }
 import ../traffic { Traffic }
 import ../wind { Speed, Wind }
 import ./sheet { Invalid }
-
-// No two dates are further apart than this, so a longer time is a mistake.
-type Minutes = Int where 0 <= it <= 10_000 * 366 * 24 * 60
 
 pub data Plan {
   period: Days,

@@ -32,8 +32,14 @@ test "a file that isn't the expected table is refused" {
   expect numbers("n,m\n1,2\n3\n") fails Invalid { .. }
 }
 
+test "a time outside the years 0 to 9999 is refused" {
+  cell = each("0000-01-01T00:00+00:01", "9999-12-31T23:59-00:02")
+  expect minute(cell) fails Invalid { .. }
+}
+
 test "a time has an offset, and is on a whole minute" {
   expect minute(each("1970-01-01T01:10Z", "1970-01-01 02:10:00.000+01:00")) == 70
+  expect minute("9999-12-31T23:59Z") - minute("0000-01-01T00:00Z") == 3_652_425 * 1440 - 1
   expect minute("1969-12-31T23:59:00Z") == -1
   expect minute(each("1970-01-01T01:10", "1970-01-01T01:10:30Z", "noon")) fails Invalid { .. }
 }
