@@ -12,6 +12,25 @@ SPEC.md is silent on these. Each has an answer for now, which the study group sh
   to the next one that sailed, so that it can be compared with the bridge in hours.
 - **Which vehicles are delayed?** Those that would have arrived in a closed minute, with each hour's
   traffic spread evenly. Nobody stays at home or drives around, and queues clear at once.
+- **Should the longest closure allow for gaps?** It's the longest on record, and *may be longer* is
+  only about that one. If a mast fails for ten hours between two closures of two hours, a whole
+  closure of three hours is still the longest, with "no". The alternative is to also give the longest
+  stretch that isn't known to be open.
+- **Should percent closed allow for gaps?** It's a share of the known time. A gap turns a whole calm
+  period of open time unknown, but hardly any closed time, so scattered gaps raise it. Losing 5% of
+  ten-minute records under a two-hour calm period took it from 1.27 to 2.40 in a trial. The
+  alternatives are to let records stand across short gaps, by a larger `record_minutes`, or to give a
+  share of the whole study.
+- **How is a ferry log compared if it's shorter than the study?** Its hours, vehicles delayed and time
+  with the bridge aren't scaled, so the ferry looks better than it was. A cancellation outside
+  `ferry_period` counts, though the sailings around it don't, which raises its percent closed. The
+  alternatives are to compare only the days that both cover, or to refuse such a cancellation.
+- **Do the loggers write 99 or 99.9 for a missing speed?** Those are taken for wind, and close the
+  bridge. If they do, the highest speed that's accepted should come down from 120 m/s.
+- **Do sectors need half degrees?** An edge such as a compass point's 22.5 is refused. Allowing it
+  means keeping the records' fractions of a degree too.
+- **Who calls the library?** Only code in this project can, since it isn't laid out as a package and
+  `stet add` refuses it. Another Stet project, or Python, would need that layout and a chosen interface.
 
 ## Rules that must always hold
 1. The bridge never reopens until the full calm period has passed.

@@ -24,11 +24,13 @@ truck  ferry              161:00    7:00     0:00            4.17               
 Times are hours and minutes. *Unknown* is time that gaps in the records leave undecided, and *percent
 closed* is a share of the rest. *In rush* is the closed time in rush hour, and *with ferry* is the
 closed time when the ferry was cancelled too. A closure *may be longer* if it borders on unknown time
-or on an end of the study.
+or on an end of the study. The *longest* is the longest on record, so unknown time may hide a longer
+one, even where it says no. Many short gaps make *percent closed* too high (see NOTES.md).
 
 `--report seasons` cuts the totals by season and rush hour, `--report closures` lists every closure,
 and `--csv` prints any report as CSV, with times in minutes. The exit code is 1 for a mistake in a
-file, 2 for a wrong command line or a file that can't be read, and 3 if output was lost.
+file, 2 for a wrong command line or a file that can't be read, and 3 if output was lost. A pipe
+that's closed early, as by `head`, ends it quietly with 141.
 
 ## The inputs
 **The plan** is JSON, as in [example/plan.json](example/plan.json).
