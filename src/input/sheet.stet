@@ -12,8 +12,9 @@ pub Invalid is Shown {
 
 pub type Row { reader: csv.Reader, names: List<Text>, separator: csv.Separator }
 
-// A Norwegian spreadsheet separates cells by semicolons, and writes 12,5 for 12.5.
-const separators: List<csv.Separator> = [',', ';', '\t', '|']
+// A Norwegian spreadsheet separates cells by semicolons, and writes 12,5 for 12.5. The first wins a
+// tie, and is the tab because another separator can trim tabs off the names and find them too.
+const separators: List<csv.Separator> = ['\t', ',', ';', '|']
 
 // Calls `visit` on each row below the header, which has to name each of these columns once. Any
 // others are ignored, so they have no say in the separator, and may share a name.

@@ -62,3 +62,12 @@ test "the column that's missing is the one that's named, with any separator" {
     message: "the header has no column 'speed'",
   }
 }
+
+test "among tabs, a column whose name is another separator is ignored too" {
+  var found = List<Text>()
+  each_row("from\t{each(",", ";", "|")}\tto\n1\t\t2\n", ["from", "to"], row => {
+    found.push("{row.cell("from")} {row.cell("to")}")
+  })
+
+  expect found == ["1 2"]
+}
