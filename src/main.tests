@@ -287,3 +287,49 @@ test "a second ferry log is refused, since the first one's cancellations would b
     expect result.stderr.contains("--ferry was given twice")
   })
 }
+
+// Writes a study from Wednesday 10 January 2024, with one policy and no calm period. Each of
+// the `winds` is a number of hourly records and their speed, and together they fill whole days.
+fn write_january(winds: [(Int, Str)], limit: Int = 20) {
+  speeds = winds.flat_map(((hours, speed)) => List.filled(hours, Text(speed)))
+  records = List<Text>.filled_by(speeds.size, hour => {
+    "{january(10 + hour / 24, hour % 24)},{speeds[hour]},270\n"
+  })
+
+  flows = List<Text>.filled_by(24, hour => "car,{hour},60,30\n")
+  write_file("wind", "time,speed,direction\n{records.join("")}")
+  write_file("traffic", "class,hour,workday,holiday\n{flows.join("")}")
+  write_file(
+    "plan",
+    """
+      \{"period": \{"first_day": "2024-01-10", "last_day": "2024-01-{9 + speeds.size / 24}"},
+      "record_minutes": 60, "rush_hours": [7, 8],
+      "policies": [\{"name": "a", "calm_minutes": 0, "classes": \{"car": \{"limit": {limit}}}}]}
+      """,
+  )
+}
+
+fn january(day: Int, hour: Int) -> Text { "2024-01-{day}T{hour.zero_pad(2)}:00+01:00" }
+
+test "a logger's 99 is refused, and doesn't close the bridge" with scenarios {
+  code = each("99", "99.0", "99.9")
+  with_tool(() => {
+    write_january([(6, "5"), (10, code), (8, "5")])
+    expect run_command("plan wind traffic --csv") == CommandResult {
+      exit_code: 1,
+      stderr: "bridge-wind: wind: line 8: speed is '{code}', but has to be at least 0 and below "
+        + "99 m/s. Leave a missing speed empty\n",
+    }
+  })
+}
+
+test "98.99 m/s is wind, and a limit may be above it" with scenarios {
+  (limit, row) = each(
+    (20, "car,bridge (a),1320,120,0,8.33,120,60,,1,120,no"),
+    (120, "car,bridge (a),1440,0,0,0.00,0,0,,0,,"),
+  )
+  with_tool(() => {
+    write_january([(6, "5"), (2, "98.99"), (16, "5")], limit)
+    expect rows("") == [row]
+  })
+}
