@@ -148,6 +148,40 @@ pub proof fn comparison_is_open_only_after_calm_records(
   }
 }
 
+// A logger's code never closes the bridge. For a minute to be closed, a record of less than 99 m/s
+// has to have reached the class's limit, less than `record_minutes` and a calm period ago.
+pub proof fn comparison_is_closed_only_by_real_wind(
+  records: List<Record>,
+  record_minutes: RecordMinutes,
+  study: Study,
+  policy: Policy,
+  outcome: Outcome,
+  minute: Int,
+) {
+  require Wind.new(records, record_minutes) returns wind and study.wind == wind
+  require study.compare() returns outcomes and outcomes.has(outcome)
+  require is_named_for(outcome, policy, study)
+  require study.calendar.period.from <= minute < study.calendar.period.to
+  require outcome.timeline.state_at(minute) == :closed
+
+  claim policy.limits.get(outcome.vehicle_class) is some(limits) and any record in records {
+    record.at <= minute < record.at + record_minutes + policy.calm_minutes
+      and record.speed is some(speed)
+      and speed < 99
+      and every direction in 0..360 {
+        if record.direction is none or record.direction == direction {
+          speed >= limits.by_direction[direction]
+        }
+      }
+  }
+
+  prove study.is_under(policy, outcome)
+
+  if policy.limits.get(outcome.vehicle_class) is some(limits) {
+    prove Rule { limits, calm_minutes: policy.calm_minutes }.closes(study.wind, minute)
+  }
+}
+
 // With lower limits or a longer calm period, a class is closed for no less time, has no fewer
 // vehicles delayed and has no shorter a longest closure. The two studies may be the same one.
 pub proof fn stricter_never_looks_better(
