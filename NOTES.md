@@ -25,8 +25,6 @@ SPEC.md is silent on these. Each has an answer for now, which the study group sh
   with the bridge aren't scaled, so the ferry looks better than it was. A cancellation outside
   `ferry_period` counts, though the sailings around it don't, which raises its percent closed. The
   alternatives are to compare only the days that both cover, or to refuse such a cancellation.
-- **Do the loggers write 99 or 99.9 for a missing speed?** Those are taken for wind, and close the
-  bridge. If they do, the highest speed that's accepted should come down from 120 m/s.
 - **Do sectors need half degrees?** An edge such as a compass point's 22.5 is refused. Allowing it
   means keeping the records' fractions of a degree too.
 - **Who calls the library?** Only code in this project can, since it isn't laid out as a package and
@@ -39,6 +37,7 @@ SPEC.md is silent on these. Each has an answer for now, which the study group sh
 4. The bridge is closed whenever the wind is at the limit, and never without such a wind.
 5. Missing weather is never counted as an open bridge.
 6. Cutting by season and rush hour loses no closed minute and counts none twice.
+7. A recorded speed of 99 m/s or more never closes the bridge.
 
 ## Other rules
 - A wind record applies from its time onward, as it would for an operator who has just received it.
@@ -47,8 +46,9 @@ SPEC.md is silent on these. Each has an answer for now, which the study group sh
   unless the wind closes the bridge.
 - A record with no direction closes the bridge if it reaches every direction's limit, is calm if it's
   below them all, and is otherwise a gap. A record with no speed is a gap.
-- A speed outside 0 to 120 m/s or a direction outside 0 to 360 is refused, since it's a logger's code
-  for missing data. So is traffic above a million vehicles an hour. 360 degrees is north.
+- A recorded speed that's negative or 99 m/s or more is refused, and so is a direction outside 0 to
+  360, since those are loggers' codes for missing data. 360 degrees is north.
+- A limit outside 0 to 120 m/s is refused. So is traffic above a million vehicles an hour.
 - Times have to be on whole minutes, and a study's years from 1 to 9998. A calm period or a record
   lasts at most 10,000 years, which is `period.forever` in the library.
 - In a table, digits after the second decimal are dropped. A point is always a decimal mark, and so

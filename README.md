@@ -57,6 +57,8 @@ Times need an offset, as in `2024-01-31T07:10Z` or `2024-01-31T08:10+01:00`.
 | Traffic | `class`, `hour` from 0 to 23, and that hour's vehicles on a `workday` and a `holiday` |
 | Ferry | `from` and `to` of each cancellation |
 
+A speed of 99 m/s or more is refused, since loggers write 99 or 99.9 for a missing one.
+
 ## The library
 Only src/main.stet reads or prints. Build a `Study` and call `compare` (src/study.stet), or use the
 steps by themselves, from a file in src/:
@@ -88,6 +90,10 @@ outcomes that `compare` returns. They're in src/laws.stet and in the claims besi
   under the season and kind of hour that the calendar gives it.
 - Lowering a wind limit, general or in a sector, never reduces a class's closed time, its vehicles
   delayed or its longest closure. Nor does a longer calm period.
+
+**Where records are missing:**
+- A speed of 99 m/s or more never closes the bridge. No `Record` can hold one, and every closed
+  minute goes back to a record below 99 m/s that reached the class's limit.
 
 **Each step on the way:**
 - Every policy in the plan reaches the study with its own calm period, classes and sectors. The
@@ -122,7 +128,8 @@ their own. A test checks the table above against example/, and test/run.sh puts 
 records through the built program.
 
 ## What's checked at run time
-The ranges of speeds, directions, traffic and dates are checked as they're read.
+The ranges of speeds, limits, directions, traffic and dates are checked as they're read. A caller of
+the library that puts 99 m/s in a `Record` gets a panic, and can ask `RecordedSpeed.of` first.
 
 From the records to a crossing's timeline and its tallies, it's proved that no sum overflows and no
 index is out of range, for any values that the types accept. Elsewhere (the readers, the calendar,

@@ -4,9 +4,11 @@ must only panic explicitly
 
 import ./period { Minute, forever }
 
-// In metres per second. The strongest gust on record is 113, so a higher number is a logger's code
-// for missing data, which would otherwise close the bridge.
+// In metres per second. A limit may be any of these.
 pub type Speed = Decimal(2) where 0 <= it <= 120
+
+// Loggers write 99 or more for a missing speed, which would otherwise close the bridge.
+pub type RecordedSpeed = Speed where it < 99
 
 // Where the wind comes from, in whole degrees clockwise from north.
 pub type Direction = Int where 0 <= it < 360
@@ -15,10 +17,10 @@ pub type Direction = Int where 0 <= it < 360
 pub type RecordMinutes = Int where 1 <= it <= forever
 
 // One row of the records. An instrument that was out of order leaves its value as none.
-pub data Record { at: Minute, speed: Speed?, direction: Direction? }
+pub data Record { at: Minute, speed: RecordedSpeed?, direction: Direction? }
 
 // It may end after the last `Minute`.
-pub data Reading { from: Minute, to: Int, speed: Speed, direction: Direction? }
+pub data Reading { from: Minute, to: Int, speed: RecordedSpeed, direction: Direction? }
   where from < to <= from + forever
 
 // The wind is unknown in any minute that no reading covers.

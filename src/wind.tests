@@ -1,4 +1,4 @@
-fn record(at: Minute, speed: Speed?) -> Record { Record { at, speed, direction: 270 } }
+fn record(at: Minute, speed: RecordedSpeed?) -> Record { Record { at, speed, direction: 270 } }
 
 fn covered(records: List<Record>) -> List<(Int, Int)> {
   Wind.new(records, 10).readings.map(reading => (reading.from, reading.to))
@@ -22,11 +22,16 @@ test "two different records for one minute are refused" {
   expect covered([record(10, 6), record(10, none)]) fails Conflict { at: 10 }
 }
 
+test "no record can hold a logger's code as its speed" {
+  expect RecordedSpeed.of(98.99) is not none
+  expect RecordedSpeed.of(each(99, 99.9, 120)) is none
+}
+
 type SmallMinute = Int where 0 <= it < 30
 type ShortRecord = Int where 1 <= it <= 6
 
 test "each minute has the wind of the latest record, while that's fresh" (
-  rows: Map<SmallMinute, (Speed?, Direction?)>,
+  rows: Map<SmallMinute, (RecordedSpeed?, Direction?)>,
   record_minutes: ShortRecord,
 ) {
   records = rows.map((at, row) => Record { at, speed: row.0, direction: row.1 })

@@ -65,6 +65,12 @@ test "a mistake in a plan is named" {
   expect complaint(plan_text(policy_text).replace(right, wrong)).contains(words)
 }
 
+test "a limit may be up to 120 m/s, in general or in a sector" {
+  limit = each("25", "20.5")
+  expect complaint(plan_text(policy_text.replace(limit, "120"))) == "none"
+  expect complaint(plan_text(policy_text.replace(limit, "120.01"))).contains("limit")
+}
+
 test "policies are needed, each with its own name" {
   expect complaint(plan_text("")).contains("there has to be a policy")
   expect complaint(plan_text("{policy_text}, {policy_text}")).contains("two policies have one name")

@@ -3,7 +3,7 @@ import zone
 import ../calendar
 import ../period { Period }
 import ../traffic { Flow, Traffic }
-import ../wind { Direction, Record, RecordMinutes, Speed, Wind }
+import ../wind { Direction, Record, RecordMinutes, RecordedSpeed, Speed, Wind }
 import ./sheet { Invalid, Row, each_row }
 
 // The columns are time, speed and direction. An empty cell is a value that wasn't measured.
@@ -19,10 +19,10 @@ pub fn read_wind(text: Str, record_minutes: RecordMinutes) -> Wind {
   }
 }
 
-fn speed(row: Row) -> Speed? {
+fn speed(row: Row) -> RecordedSpeed? {
   if row.cell("speed").is_empty() { return none }
-  if row.hundredths("speed") is some(units) and units <= 120_00 { return Speed.units(units) }
-  fail row.expected("speed", "from 0 to 120 m/s, or empty if it's missing")
+  if row.hundredths("speed") is some(units) and units < 99_00 { return Speed.units(units) }
+  fail row.expected("speed", "at least 0 and below 99 m/s. Leave a missing speed empty")
 }
 
 // Sectors start and end on whole degrees, so dropping a fraction doesn't change the sector.
