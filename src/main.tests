@@ -333,3 +333,34 @@ test "98.99 m/s is wind, and a limit may be above it" with scenarios {
     expect rows("") == [row]
   })
 }
+
+// A whole closure of three hours, with an open hour on each side.
+const early_gale: List<(Int, Str)> = [(1, "5"), (3, "25"), (1, "5")]
+
+test "the longest closure isn't certain if a gap could join two shorter ones" with scenarios {
+  with_tool(() => {
+    write_january(early_gale + [(2, "25"), (10, ""), (2, "25"), (5, "5")])
+    expect rows("") == ["car,bridge (a),420,420,600,50.00,420,0,,3,180,yes"]
+
+    // In the list, each mark is about that closure alone.
+    expect rows("--report closures") == [
+      "car,bridge (a),2024-01-10T01:00+01:00,2024-01-10T04:00+01:00,180,no",
+      "car,bridge (a),2024-01-10T05:00+01:00,2024-01-10T07:00+01:00,120,yes",
+      "car,bridge (a),2024-01-10T17:00+01:00,2024-01-10T19:00+01:00,120,yes",
+    ]
+  })
+}
+
+test "the longest closure isn't certain if a gap alone is longer" with scenarios {
+  with_tool(() => {
+    write_january(early_gale + [(4, ""), (15, "5")])
+    expect rows("") == ["car,bridge (a),1020,180,240,15.00,180,0,,1,180,yes"]
+  })
+}
+
+test "the longest closure is certain if a gap could only hide one as long" with scenarios {
+  with_tool(() => {
+    write_january(early_gale + [(1, "25"), (2, ""), (16, "5")])
+    expect rows("") == ["car,bridge (a),1080,240,120,18.18,240,0,,2,180,no"]
+  })
+}
