@@ -4,7 +4,7 @@ import ./closures { Rule }
 import ./losses { Losses, delayed_in }
 import ./period { Period }
 import ./study { Outcome, Policy, Study }
-import ./timeline { Timeline }
+import ./timeline { Closure, Timeline }
 import ./traffic { Traffic }
 import ./wind { Record, RecordMinutes, Wind }
 
@@ -100,6 +100,64 @@ proof fn stricter_in_each_minute(strict: Rule, lenient: Rule, wind: Wind, minute
 spec fn is_no_more_open(a: Timeline, b: Timeline, minute: Int) -> Bool {
   (b.state_at(minute) != :closed or a.state_at(minute) == :closed)
     and (a.state_at(minute) != :open or b.state_at(minute) == :open)
+}
+
+// If the longest closure is called certain, nothing in the unknown time could have made a longer
+// one. `actual` is what really happened, on the bridge or the ferry, with any state in an unknown
+// minute.
+pub proof fn unknown_time_hides_no_longer_closure(
+  known: Timeline,
+  longest: Closure,
+  actual: Timeline,
+) {
+  require known.longest_closure() == longest and not known.may_have_longer_than(longest)
+  require actual.from == known.from and actual.to == known.to
+  require every minute in known.from..known.to {
+    known.state_at(minute) == :unknown or actual.state_at(minute) == known.state_at(minute)
+  }
+
+  claim if actual.longest_closure() is some(real) {
+    real.period.to - real.period.from <= longest.period.to - longest.period.from
+  }
+}
+
+// Nor could any wind in the gaps, even with the calm period that it starts. `actual` has the known
+// readings and any others, and may have a direction where theirs is missing.
+pub proof fn missing_wind_hides_no_longer_closure(
+  rule: Rule,
+  period: Period,
+  known: Wind,
+  longest: Closure,
+  actual: Wind,
+) {
+  require rule.apply(known, period).longest_closure() == longest
+  require not rule.apply(known, period).may_have_longer_than(longest)
+  require every reading in known.readings {
+    any real in actual.readings {
+      real.from == reading.from
+        and real.to == reading.to
+        and real.speed == reading.speed
+        and (reading.direction is none or real.direction == reading.direction)
+    }
+  }
+
+  claim if rule.apply(actual, period).longest_closure() is some(real) {
+    real.period.to - real.period.from <= longest.period.to - longest.period.from
+  }
+
+  prove every minute: Int {
+    if rule.sees_calm(known, minute) { rule.sees_calm(actual, minute) }
+  }
+
+  prove every minute: Int {
+    if rule.closes(known, minute) { rule.closes(actual, minute) }
+  }
+
+  unknown_time_hides_no_longer_closure(
+    rule.apply(known, period),
+    longest,
+    rule.apply(actual, period),
+  )
 }
 
 // The rest are about what the comparison returns, which is what the command prints.

@@ -241,6 +241,12 @@ fn Case.add_rows(
     reports.seasons.push("{name},{seasons[index / 2]},{yes_or_no(index % 2 == 0)},{cut.cells()}")
   }
 
+  var not_open = 0, longest_not_open = 0
+  for state in states {
+    not_open = if state == :open { 0 } else { not_open + 1 }
+    longest_not_open = max(longest_not_open, not_open)
+  }
+
   var longest = 0, longest_cells = ","
   for (from, to) in closures {
     may_be_longer = states.get(from - 1) != :open or states.get(to) != :open
@@ -248,7 +254,7 @@ fn Case.add_rows(
     reports.closures.push("{name},{@local_time(from)},{@local_time(to)},{cells}")
     if to - from > longest {
       longest = to - from
-      longest_cells = cells
+      longest_cells = "{longest},{yes_or_no(may_be_longer or longest_not_open > longest)}"
     }
   }
 

@@ -199,6 +199,21 @@ pub fn Timeline.longest_closure(self) -> Closure? {
   closures.min_by(closure => -closure.period.minutes())
 }
 
+pub spec fn Timeline.is_never_open(self, from: Int, to: Int) -> Bool {
+  @from <= from and to <= @to and every minute in from..to { @state_at(minute) != :open }
+}
+
+// Whether this closure may be longer, or there's room for a longer one anywhere in the timeline.
+pub fn Timeline.may_have_longer_than(self, closure: Closure) -> Bool {
+  claim result
+    == (closure.may_be_longer or any run: Period {
+      @is_never_open(run.from, run.to)
+        and run.to - run.from > closure.period.to - closure.period.from
+    })
+
+  closure.may_be_longer
+}
+
 // How many of the minutes in `from..to` are closed in both timelines, counted one at a time.
 pub spec fn Timeline.count_closed_with(self, other: Timeline, from: Int, to: Int) -> Int {
   range_list(from, to)
