@@ -12,10 +12,6 @@ SPEC.md is silent on these. Each has an answer for now, which the study group sh
   to the next one that sailed, so that it can be compared with the bridge in hours.
 - **Which vehicles are delayed?** Those that would have arrived in a closed minute, with each hour's
   traffic spread evenly. Nobody stays at home or drives around, and queues clear at once.
-- **Should the longest closure allow for gaps?** It's the longest on record, and *may be longer* is
-  only about that one. If a mast fails for ten hours between two closures of two hours, a whole
-  closure of three hours is still the longest, with "no". The alternative is to also give the longest
-  stretch that isn't known to be open.
 - **Should percent closed allow for gaps?** It's a share of the known time. A gap turns a whole calm
   period of open time unknown, but hardly any closed time, so scattered gaps raise it. Losing 5% of
   ten-minute records under a two-hour calm period took it from 1.27 to 2.40 in a trial. The
@@ -38,6 +34,8 @@ SPEC.md is silent on these. Each has an answer for now, which the study group sh
 5. Missing weather is never counted as an open bridge.
 6. Cutting by season and rush hour loses no closed minute and counts none twice.
 7. A recorded speed of 99 m/s or more never closes the bridge.
+8. When the comparison says that the longest closure can't be longer, nothing that happened in the
+   unknown time could have made a longer one within the study.
 
 ## Other rules
 - A wind record applies from its time onward, as it would for an operator who has just received it.
@@ -66,5 +64,6 @@ SPEC.md is silent on these. Each has an answer for now, which the study group sh
 - Every policy has to name just the classes that the traffic has.
 - A plan that gives a class or a field twice is refused.
 - Of several closures that are equally long, the first is reported as the longest.
+- With no closure on record, *longest* and *may be longer* are blank, however much time is unknown.
 - Vehicles delayed and percent closed round a half up.
 - An option that's given twice is refused, so the ferry's cancellations have to be in one file.

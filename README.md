@@ -14,7 +14,7 @@ example/ has a made-up week with one storm.
 ```
 class  crossing             open  closed  unknown  percent closed  vehicles delayed  in rush  with ferry  closures  longest  may be longer
 car    bridge (cautious)  156:00    8:00     4:00            4.88              1705     2:00        5:00         1     8:00  no
-car    bridge (relaxed)   162:20    2:20     3:20            1.42               777     2:00        2:20         1     2:20  no
+car    bridge (relaxed)   162:20    2:20     3:20            1.42               777     2:00        2:20         1     2:20  yes
 car    ferry              161:00    7:00     0:00            4.17              1223     2:00        7:00         2     5:30  no
 truck  bridge (cautious)  146:00   19:00     3:00           11.52               568     4:00        5:30         2    13:00  no
 truck  bridge (relaxed)   157:20    7:20     3:20            4.45               219     2:00        5:00         1     7:20  no
@@ -23,9 +23,12 @@ truck  ferry              161:00    7:00     0:00            4.17               
 
 Times are hours and minutes. *Unknown* is time that gaps in the records leave undecided, and *percent
 closed* is a share of the rest. *In rush* is the closed time in rush hour, and *with ferry* is the
-closed time when the ferry was cancelled too. A closure *may be longer* if it borders on unknown time
-or on an end of the study. The *longest* is the longest on record, so unknown time may hide a longer
-one, even where it says no. Many short gaps make *percent closed* too high (see NOTES.md).
+closed time when the ferry was cancelled too. Many short gaps make *percent closed* too high (see
+NOTES.md).
+
+The *longest* is the longest closure on record. It *may be longer* if it borders on unknown time or on
+an end of the study, or if any stretch of the study with no open minute is longer, even a wholly
+unknown one. In the list of closures, the mark only says what that one closure borders on.
 
 `--report seasons` cuts the totals by season and rush hour, `--report closures` lists every closure,
 and `--csv` prints any report as CSV, with times in minutes. The exit code is 1 for a mistake in a
@@ -94,6 +97,9 @@ outcomes that `compare` returns. They're in src/laws.stet and in the claims besi
 **Where records are missing:**
 - A speed of 99 m/s or more never closes the bridge. No `Record` can hold one, and every closed
   minute goes back to a record below 99 m/s that reached the class's limit.
+- If the library says that the longest closure can't be longer, nothing in the unknown time could have
+  made a longer one within the study, on the bridge or the ferry. That includes any wind in the gaps,
+  with the calm period after it.
 
 **Each step on the way:**
 - Every policy in the plan reaches the study with its own calm period, classes and sectors. The
@@ -111,7 +117,8 @@ outcomes that `compare` returns. They're in src/laws.stet and in the claims besi
   of day that the calendar gives it. The sum is exact, and is then rounded to the nearest vehicle.
 - The closures are the unbroken runs of closed minutes, each listed once and in order. One may be
   longer exactly when it borders on unknown time or an end of the study. The longest closure is the
-  first of the longest runs.
+  first of the longest runs. It's called uncertain exactly when it may be longer itself, or a stretch
+  with no open minute is longer.
 - The time with the ferry is the number of minutes in which both were closed.
 
 ## What's only tested

@@ -58,7 +58,7 @@ test "policies are compared beside the ferry" with scenarios {
     expect rows("--ferry ferry") == [
       "car,bridge (A),2520,240,120,8.70,465,30,20,2,150,yes",
       "car,bridge (B),2760,0,120,0.00,0,0,0,0,,",
-      "car,ferry,1260,180,1440,12.50,1170,110,180,1,180,no",
+      "car,ferry,1260,180,1440,12.50,1170,110,180,1,180,yes",
     ]
   })
 }

@@ -171,7 +171,8 @@ pub fn Timeline.closures(self) -> List<Closure> {
   closures
 }
 
-// Of several that are equally long, this is the first.
+// The longest on record. Of several that are equally long, this is the first. To learn whether
+// unknown time could hide a longer one, pass it to `may_have_longer_than`.
 pub fn Timeline.longest_closure(self) -> Closure? {
   claim (result is none) == every minute in @from..@to { @state_at(minute) != :closed }
   claim if result is some(longest) { @has_closure(longest) }
@@ -211,7 +212,31 @@ pub fn Timeline.may_have_longer_than(self, closure: Closure) -> Bool {
         and run.to - run.from > closure.period.to - closure.period.from
     })
 
-  closure.may_be_longer
+  if closure.may_be_longer { return true }
+
+  // The start of the latest stretch with no open minute.
+  var since = @from
+  for index, span in @spans {
+    invariant @from <= since <= (@spans.get(index)?.from else @to)
+    invariant since == @from or @state_at(since - 1) == :open
+    invariant @is_never_open(since, @spans.get(index)?.from else @to)
+    invariant every run: Period {
+      if @is_never_open(run.from, run.to) and run.to <= (@spans.get(index)?.from else @to) {
+        run.to - run.from <= closure.period.to - closure.period.from
+      }
+    }
+
+    proof states_around_span(self, index)
+    if span.state == :open {
+      since = span.to
+    } else {
+      stretch = Period { from: since, to: span.to }
+      prove @is_never_open(stretch.from, stretch.to)
+      if stretch.minutes() > closure.period.minutes() { return true }
+    }
+  }
+
+  false
 }
 
 // How many of the minutes in `from..to` are closed in both timelines, counted one at a time.

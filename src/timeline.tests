@@ -56,3 +56,27 @@ test "the longest closure is the first of the longest, and doesn't reach over un
   expect timeline.longest_closure()?.period == Period { from: 3, to: 6 }
   expect timeline_of([(5, :open), (9, :unknown)]).longest_closure() is none
 }
+
+// Takes the first letter of each minute's state.
+fn longest_may_be_longer(letters: Str) -> Bool? {
+  timeline = timeline_of(List<(Int, State)>.filled_by(letters.size, at => {
+    (
+      at + 1,
+      State.all.first_where(state => state.name[0] == letters[at]) else panic("no such state"),
+    )
+  }))
+
+  timeline.longest_closure().map(longest => timeline.may_have_longer_than(longest))
+}
+
+test "a longer stretch with no open minute counts, wherever it is" {
+  expect longest_may_be_longer(each("uuuocco", "occouuu", "occocuco", "oucuocco")) == true
+}
+
+test "a stretch that's only as long doesn't count, and one open minute breaks it" {
+  expect longest_may_be_longer(each("uuocco", "occocu", "occouuouu", "occocc")) == false
+}
+
+test "the longest closure may be longer at an end of the study, with no unknown minute" {
+  expect longest_may_be_longer(each("cco", "occ", "cc", "ccocco")) == true
+}
