@@ -1,5 +1,5 @@
 // These tests run the real main on a simulated machine. Their figures were worked out by hand.
-import server/scenarios { CommandResult, run_command, write_file }
+import server/scenarios { CommandResult, read_file, run_command, write_file }
 import ./model
 
 // Friday 31 May and Saturday 1 June 2024, which are in different seasons.
@@ -362,5 +362,40 @@ test "the longest closure is certain if a gap could only hide one as long" with 
   with_tool(() => {
     write_january(early_gale + [(1, "25"), (2, ""), (16, "5")])
     expect rows("") == ["car,bridge (a),1080,240,120,18.18,240,0,,2,180,no"]
+  })
+}
+
+// Gives the January study a ferry, whose period is one day.
+fn add_ferry(day: Int, cancellations: [(Text, Text)]) {
+  days = "\{\"first_day\": \"2024-01-{day}\", \"last_day\": \"2024-01-{day}\"}"
+  written = read_file("plan") else panic("write_january comes first")
+  write_file("plan", written.replace(`"policies"`, "\"ferry_period\": {days}, \"policies\""))
+  write_file("ferry", "from,to\n" + cancellations.map(((from, to)) => "{from},{to}\n").join(""))
+}
+
+test "a cancellation outside the ferry's period doesn't count against it" with scenarios {
+  with_tool(() => {
+    write_january([(72, "5")])
+    add_ferry(10, [(january(11, 0), january(11, 12))])
+    expect rows("--ferry ferry")
+      == ["car,bridge (a),4320,0,0,0.00,0,0,0,0,,", "car,ferry,1440,0,2880,0.00,0,0,0,0,,"]
+  })
+}
+
+test "every report counts just the part of a cancellation inside the ferry's period"
+    with scenarios {
+  with_tool(() => {
+    write_january([(22, "5"), (3, "25"), (47, "5")])
+    add_ferry(11, [(january(10, 21), january(11, 2)), (january(11, 23), january(12, 6))])
+    expect rows("--ferry ferry") == [
+      "car,bridge (a),4140,180,0,4.17,180,0,60,1,180,no",
+      "car,ferry,1260,180,2880,12.50,180,0,180,2,120,yes",
+    ]
+    expect rows("--ferry ferry --report seasons")[2..]
+      == ["car,ferry,winter,yes,120,0,240,0.00,0", "car,ferry,winter,no,1140,180,2640,13.64,180"]
+    expect rows("--ferry ferry --report closures")[1..] == [
+      "car,ferry,2024-01-11T00:00+01:00,2024-01-11T02:00+01:00,120,yes",
+      "car,ferry,2024-01-11T23:00+01:00,2024-01-12T00:00+01:00,60,yes",
+    ]
   })
 }
