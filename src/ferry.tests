@@ -33,7 +33,7 @@ test "each minute agrees with a search of the log" (
   for minute in period.from..period.to {
     is_cancelled = ferry.cancellations.any(each => each.from <= minute < each.to)
     is_logged = ferry.kept.from <= minute < ferry.kept.to
-    state: State = if is_cancelled { :closed } else if is_logged { :open } else { :unknown }
+    state: State = if not is_logged { :unknown } else if is_cancelled { :closed } else { :open }
     expect timeline.tally(Period { from: minute, to: minute + 1 }).minutes(state) == 1
   }
 }

@@ -1,6 +1,7 @@
 // What the study group can rely on, proved of the real functions. None of this is compiled.
 import ./calendar { Calendar }
 import ./closures { Rule }
+import ./ferry { FerryLog }
 import ./losses { Losses, delayed_in }
 import ./period { Period }
 import ./study { Outcome, Policy, Study }
@@ -238,6 +239,21 @@ pub proof fn comparison_is_closed_only_by_real_wind(
   if policy.limits.get(outcome.vehicle_class) is some(limits) {
     prove Rule { limits, calm_minutes: policy.calm_minutes }.closes(study.wind, minute)
   }
+}
+
+// The ferry is open or closed in every minute of its period, and in no other, whatever its log
+// lists.
+pub proof fn ferry_is_known_just_in_its_period(
+  study: Study,
+  log: FerryLog,
+  outcome: Outcome,
+  minute: Int,
+) {
+  require study.compare() returns outcomes and outcomes.has(outcome)
+  require study.ferry == log and outcome.crossing == :ferry
+  require study.calendar.period.from <= minute < study.calendar.period.to
+
+  claim (outcome.timeline.state_at(minute) != :unknown) == (log.kept.from <= minute < log.kept.to)
 }
 
 // With lower limits or a longer calm period, a class is closed for no less time, has no fewer

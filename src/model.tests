@@ -19,6 +19,7 @@ type Speed = Int where 18 <= it <= 22
 type Octant = Int where 0 <= it < 8
 type Width = Int where 1 <= it < 8
 type Hour = Int where 0 <= it < 24
+type Day = Int where 0 <= it < 2
 
 // A time is a number of steps from the first midnight. It may be before or after the study.
 type Step = Int where -10 <= it <= 60
@@ -37,14 +38,15 @@ pub data Case {
   is_extra_holiday: [Bool; 2],
   policies: [Policy; 2],
   records: Map<Step, (Speed?, Octant?)>,
-  has_short_ferry_log: Bool,
+  // The ferry's period, if it's just one of the days.
+  ferry_day: Day?,
   cancellations: List<(Step, Width)>,
 }
 
 pub fn Case.plan_text(self) -> Text {
   extra = ["2000-01-03"] + [0, 1].filter(day => @is_extra_holiday[day]).map(day => @date(day))
-  ferry = if @has_short_ferry_log {
-    `"ferry_period": ` + days_text(@date(1), @date(1)) + ","
+  ferry = if @ferry_day is some(day) {
+    `"ferry_period": ` + days_text(@date(day), @date(day)) + ","
   } else {
     ""
   }
@@ -157,14 +159,14 @@ fn Case.bridge(self, policy: Policy, class: Int) -> List<State> {
 
 fn Case.ferry(self) -> List<State> {
   var states = List.filled(study_minutes, State.open)
-  if @has_short_ferry_log {
-    for minute in 0..1440 { states[minute] = :unknown }
-  }
-
   for (step, steps) in @cancellations {
     for minute in max(step * step_minutes, 0)..min((step + steps) * step_minutes, study_minutes) {
       states[minute] = :closed
     }
+  }
+
+  for minute in 0..study_minutes {
+    if @ferry_day is some(day) and minute / 1440 != day { states[minute] = :unknown }
   }
 
   states
