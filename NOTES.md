@@ -18,9 +18,8 @@ SPEC.md is silent on these. Each has an answer for now, which the study group sh
   alternatives are to let records stand across short gaps, by a larger `record_minutes`, or to give a
   share of the whole study.
 - **How is a ferry log compared if it's shorter than the study?** Its hours, vehicles delayed and time
-  with the bridge aren't scaled, so the ferry looks better than it was. A cancellation outside
-  `ferry_period` counts, though the sailings around it don't, which raises its percent closed. The
-  alternatives are to compare only the days that both cover, or to refuse such a cancellation.
+  with the bridge aren't scaled, so the ferry looks better than it was. The alternative is to
+  compare only the days that both cover.
 - **Do sectors need half degrees?** An edge such as a compass point's 22.5 is refused. Allowing it
   means keeping the records' fractions of a degree too.
 - **Who calls the library?** Only code in this project can, since it isn't laid out as a package and
@@ -36,6 +35,7 @@ SPEC.md is silent on these. Each has an answer for now, which the study group sh
 7. A recorded speed of 99 m/s or more never closes the bridge.
 8. When the comparison says that the longest closure can't be longer, nothing that happened in the
    unknown time could have made a longer one within the study.
+9. No minute outside the ferry's period counts as open or closed for the ferry.
 
 ## Other rules
 - A wind record applies from its time onward, as it would for an operator who has just received it.
@@ -60,7 +60,8 @@ SPEC.md is silent on these. Each has an answer for now, which the study group sh
 - Vehicles delayed are rounded only in each printed figure, so the seasons' may not add up exactly to
   the total.
 - The ferry has the bridge's traffic, and its cancellations stop every class. Those that overlap or
-  touch are one closure. Outside `ferry_period` it's unknown, except in a listed cancellation.
+  touch are one closure. Outside `ferry_period` it's unknown, even in a listed cancellation, so one
+  that crosses an end of that period counts only for the part inside. Such a log isn't refused.
 - Every policy has to name just the classes that the traffic has.
 - A plan that gives a class or a field twice is refused.
 - Of several closures that are equally long, the first is reported as the longest.

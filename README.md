@@ -44,7 +44,7 @@ that's closed early, as by `head`, ends it quietly with 141.
 | `record_minutes` | How long a wind record stands, unless the next comes sooner |
 | `rush_hours` | The rush hours of a workday, where 7 is 07:00 to 08:00 |
 | `extra_holidays` | Optional dates with holiday traffic, besides weekends and Norway's public holidays |
-| `ferry_period` | Optional days that the ferry's log covers, if they aren't the study's |
+| `ferry_period` | Optional days that the ferry's log covers, if they aren't the study's. Nothing outside them counts |
 | `policies` | Each has a `name`, the `calm_minutes` needed before reopening, and limits for all `classes` |
 
 A class has a `limit` in m/s, and may have `sectors` whose own limits replace it. A sector runs
@@ -100,6 +100,8 @@ outcomes that `compare` returns. They're in src/laws.stet and in the claims besi
 - If the library says that the longest closure can't be longer, nothing in the unknown time could have
   made a longer one within the study, on the bridge or the ferry. That includes any wind in the gaps,
   with the calm period after it.
+- The ferry is unknown in exactly those minutes of the study that are outside its period, whatever
+  its log lists.
 
 **Each step on the way:**
 - Every policy in the plan reaches the study with its own calm period, classes and sectors. The
@@ -107,7 +109,7 @@ outcomes that `compare` returns. They're in src/laws.stet and in the claims besi
 - A minute has the wind of its latest record while that's fresh, and otherwise none. Records that
   have been read are refused exactly when two disagree about one minute.
 - A minute is closed exactly when the wind reached the limit in it, or within the calm period before.
-- The ferry is closed in a cancellation, open in the rest of its log's time, and otherwise unknown.
+- Within its period, the ferry is closed in a cancellation and otherwise open.
 - Each class gets an outcome under each policy and on any ferry, with its own limits and traffic,
   and there are no others. `compare` refuses a study exactly when two policies have one name, or a
   policy's classes aren't the traffic's.

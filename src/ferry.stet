@@ -8,11 +8,11 @@ import ./timeline { State, Timeline }
 // `kept` is the period for which cancellations were recorded. They may overlap, in any order.
 pub data FerryLog { kept: Period, cancellations: List<Period> }
 
-// The ferry is closed during a cancellation, open at any other time that the log covers, and
-// unknown outside it.
+// Outside the time that the log covers, the ferry is unknown, even in a listed cancellation, since
+// the sailings around that aren't on record.
 pub spec fn FerryLog.state_at(self, minute: Int) -> State {
-  if @cancellations.any(each => each.from <= minute < each.to) { return :closed }
-  if @kept.from <= minute < @kept.to { :open } else { :unknown }
+  if not (@kept.from <= minute < @kept.to) { return :unknown }
+  if @cancellations.any(each => each.from <= minute < each.to) { :closed } else { :open }
 }
 
 pub fn FerryLog.timeline(self, period: Period) -> Timeline {
@@ -28,16 +28,17 @@ pub fn FerryLog.timeline(self, period: Period) -> Timeline {
 
     invariant every i in 0..index { min(sorted[i].to, period.to) <= timeline.to }
 
-    @extend_without_cancellation(edit timeline, min(cancellation.from, period.to))
-    timeline.extend(min(cancellation.to, period.to), :closed)
+    @extend_where_kept(edit timeline, min(cancellation.from, period.to), :open)
+    @extend_where_kept(edit timeline, min(cancellation.to, period.to), :closed)
   }
 
-  @extend_without_cancellation(edit timeline, period.to)
+  @extend_where_kept(edit timeline, period.to, :open)
   timeline
 }
 
-fn FerryLog.extend_without_cancellation(self, edit timeline: Timeline, until: Minute) {
+// The new minutes get this state where the log covers them, and are unknown elsewhere.
+fn FerryLog.extend_where_kept(self, edit timeline: Timeline, until: Minute, state: State) {
   timeline.extend(min(@kept.from, until), :unknown)
-  timeline.extend(min(@kept.to, until), :open)
+  timeline.extend(min(@kept.to, until), state)
   timeline.extend(until, :unknown)
 }
