@@ -1,29 +1,7 @@
 # Notes
 
 ## Open questions
-SPEC.md is silent on these. Each has an answer for now, which the study group should confirm.
-
-- **Does wind exactly at the limit close the bridge?** Yes, which is the cautious reading.
-- **What happens around a gap in the wind records?** A minute is closed or open only if it would be
-  so whatever the wind did in the gap. Otherwise it's unknown. So a calm period that's running stays
-  closed into a gap, and after a gap the bridge is unknown until a full calm period is on record.
-- **Mean wind or gusts?** A record has one speed. Supply the measure that the limits are set for.
-- **What is a ferry cancellation?** A stretch of time without service, from the cancelled departure
-  to the next one that sailed, so that it can be compared with the bridge in hours.
-- **Which vehicles are delayed?** Those that would have arrived in a closed minute, with each hour's
-  traffic spread evenly. Nobody stays at home or drives around, and queues clear at once.
-- **Should percent closed allow for gaps?** It's a share of the known time. A gap turns a whole calm
-  period of open time unknown, but hardly any closed time, so scattered gaps raise it. Losing 5% of
-  ten-minute records under a two-hour calm period took it from 1.27 to 2.40 in a trial. The
-  alternatives are to let records stand across short gaps, by a larger `record_minutes`, or to give a
-  share of the whole study.
-- **How is a ferry log compared if it's shorter than the study?** Its hours, vehicles delayed and time
-  with the bridge aren't scaled, so the ferry looks better than it was. The alternative is to
-  compare only the days that both cover.
-- **Do sectors need half degrees?** An edge such as a compass point's 22.5 is refused. Allowing it
-  means keeping the records' fractions of a degree too.
-- **Who calls the library?** Only code in this project can, since it isn't laid out as a package and
-  `stet add` refuses it. Another Stet project, or Python, would need that layout and a chosen interface.
+None.
 
 ## Rules that must always hold
 1. The bridge never reopens until the full calm period has passed.
@@ -38,6 +16,11 @@ SPEC.md is silent on these. Each has an answer for now, which the study group sh
 9. No minute outside the ferry's period counts as open or closed for the ferry.
 
 ## Other rules
+- Wind exactly at the limit closes the bridge.
+- Around a gap in the records, a minute is closed or open only if it would be so whatever the wind did
+  in the gap. Otherwise it's unknown. So a calm period that's running stays closed into a gap, and
+  after a gap the bridge is unknown until a full calm period is on record.
+- A record has one speed, either mean wind or gusts, whichever the limits are set for.
 - A wind record applies from its time onward, as it would for an operator who has just received it.
 - Records may be in any order or repeated, but two that disagree about one minute are refused.
 - Records from before the study decide how it starts. Without them, its first calm period is unknown
@@ -46,6 +29,7 @@ SPEC.md is silent on these. Each has an answer for now, which the study group sh
   below them all, and is otherwise a gap. A record with no speed is a gap.
 - A recorded speed that's negative or 99 m/s or more is refused, and so is a direction outside 0 to
   360, since those are loggers' codes for missing data. 360 degrees is north.
+- A sector's edges are whole degrees, and one such as 22.5 is refused.
 - A limit outside 0 to 120 m/s is refused. So is traffic above a million vehicles an hour.
 - Times have to be on whole minutes, and a study's years from 1 to 9998. A calm period or a record
   lasts at most 10,000 years, which is `period.forever` in the library.
@@ -56,9 +40,15 @@ SPEC.md is silent on these. Each has an answer for now, which the study group sh
 - Winter is December to February, and each later season is the next three months.
 - Public holidays are today's, in every year. Christmas Eve and New Year's Eve aren't among them.
 - The hour that's repeated when the clocks go back has its traffic twice.
+- The vehicles delayed are those that would have arrived in a closed minute, with each hour's traffic
+  spread evenly. Nobody stays at home or drives around, and queues clear at once.
+- *Percent closed* is a share of the known time, and not of the whole study.
 - Unknown time delays no vehicles, and it splits a closure in two.
 - Vehicles delayed are rounded only in each printed figure, so the seasons' may not add up exactly to
   the total.
+- A cancellation is a stretch of time without service, from the cancelled departure to the next one
+  that sailed.
+- A ferry log that's shorter than the study isn't scaled in any report.
 - The ferry has the bridge's traffic, and its cancellations stop every class. Those that overlap or
   touch are one closure. Outside `ferry_period` it's unknown, even in a listed cancellation, so one
   that crosses an end of that period counts only for the part inside. Such a log isn't refused.
@@ -68,3 +58,4 @@ SPEC.md is silent on these. Each has an answer for now, which the study group sh
 - With no closure on record, *longest* and *may be longer* are blank, however much time is unknown.
 - Vehicles delayed and percent closed round a half up.
 - An option that's given twice is refused, so the ferry's cancellations have to be in one file.
+- The library is called from this project only, so it isn't a package.

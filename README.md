@@ -23,8 +23,11 @@ truck  ferry              161:00    7:00     0:00            4.17               
 
 Times are hours and minutes. *Unknown* is time that gaps in the records leave undecided, and *percent
 closed* is a share of the rest. *In rush* is the closed time in rush hour, and *with ferry* is the
-closed time when the ferry was cancelled too. Many short gaps make *percent closed* too high (see
-NOTES.md).
+closed time when the ferry was cancelled too. Many short gaps make *percent closed* too high, since
+each turns a whole calm period of open time unknown, but hardly any closed time.
+
+**A ferry log that's shorter than the study isn't scaled.** The ferry's hours and vehicles delayed,
+and *with ferry*, then cover less time than the bridge's figures, so the ferry looks better than it was.
 
 The *longest* is the longest closure on record. It *may be longer* if it borders on unknown time or on
 an end of the study, or if any stretch of the study with no open minute is longer, even a wholly
@@ -49,6 +52,8 @@ that's closed early, as by `head`, ends it quietly with 141.
 
 A class has a `limit` in m/s, and may have `sectors` whose own limits replace it. A sector runs
 clockwise from `from` degrees up to but not including `to`. Where sectors overlap, the lowest applies.
+Edges are whole degrees. Round one such as 22.5 up, which gives the same answer for records in whole
+degrees. If `from` comes to 360, write 0.
 
 **The tables** are CSV with a header, separated by commas, semicolons, tabs or bars. Other columns
 are ignored. A file that isn't UTF-8 is read as Latin-1, which gets Excel's æ, ø and å right.
