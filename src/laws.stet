@@ -146,12 +146,9 @@ pub proof fn missing_wind_hides_no_longer_closure(
     real.period.to - real.period.from <= longest.period.to - longest.period.from
   }
 
+  // What was on record as calm still is.
   prove every minute: Int {
     if rule.sees_calm(known, minute) { rule.sees_calm(actual, minute) }
-  }
-
-  prove every minute: Int {
-    if rule.closes(known, minute) { rule.closes(actual, minute) }
   }
 
   unknown_time_hides_no_longer_closure(
@@ -196,8 +193,6 @@ pub proof fn comparison_is_open_only_after_calm_records(
       }
   }
 
-  prove study.is_under(policy, outcome)
-
   if policy.limits.get(outcome.vehicle_class) is some(limits) {
     // The rule saw a calm reading in that minute.
     prove Rule { limits, calm_minutes: policy.calm_minutes }.sees_calm(study.wind, earlier)
@@ -233,8 +228,6 @@ pub proof fn comparison_is_closed_only_by_real_wind(
         }
       }
   }
-
-  prove study.is_under(policy, outcome)
 
   if policy.limits.get(outcome.vehicle_class) is some(limits) {
     prove Rule { limits, calm_minutes: policy.calm_minutes }.closes(study.wind, minute)

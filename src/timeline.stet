@@ -160,6 +160,7 @@ pub fn Timeline.closures(self) -> List<Closure> {
     closures.push(Closure { period, may_be_longer: not is_whole })
   }
 
+  // Each closed minute is in a closed span, and the loop listed all of those.
   prove every minute: Int {
     if @state_at(minute) == :closed {
       any span in @spans { span.from <= minute < span.to and span.state == :closed }
@@ -189,6 +190,8 @@ pub fn Timeline.longest_closure(self) -> Closure? {
   }
 
   closures = @closures()
+
+  // Any run of closed minutes lies within one closure.
   prove every run: Period {
     if @is_closed_throughout(run.from, run.to) {
       any closure in closures {
@@ -231,7 +234,6 @@ pub fn Timeline.may_have_longer_than(self, closure: Closure) -> Bool {
       since = span.to
     } else {
       stretch = Period { from: since, to: span.to }
-      prove @is_never_open(stretch.from, stretch.to)
       if stretch.minutes() > closure.period.minutes() { return true }
     }
   }
