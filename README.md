@@ -102,9 +102,9 @@ outcomes that `compare` returns. They're in src/laws.stet and in the claims besi
 **Where records are missing:**
 - A speed of 99 m/s or more never closes the bridge. No `Record` can hold one, and every closed
   minute goes back to a record below 99 m/s that reached the class's limit.
-- If the library says that the longest closure can't be longer, nothing in the unknown time could have
-  made a longer one within the study, on the bridge or the ferry. That includes any wind in the gaps,
-  with the calm period after it.
+- If `may_have_longer_than` says no of the longest closure, nothing in the unknown time could have
+  made a longer one within the study, on the bridge or the ferry. That includes any wind in the
+  gaps, with the calm period after it. That the comparison prints this answer is only tested.
 - The ferry is unknown in exactly those minutes of the study that are outside its period, whatever
   its log lists.
 
