@@ -14,6 +14,10 @@ None.
 8. When the comparison says that the longest closure can't be longer, nothing that happened in the
    unknown time could have made a longer one within the study.
 9. No minute outside the ferry's period counts as open or closed for the ferry.
+10. The years' open, closed and unknown minutes, and their closures, add up exactly to the
+    comparison's.
+11. All rows on one basis average the very same years, and never a part or thin one.
+12. Lowering a wind limit never reduces the closed time of any year, or of the mean year.
 
 ## Other rules
 - Wind exactly at the limit closes the bridge.
@@ -57,5 +61,16 @@ None.
 - Of several closures that are equally long, the first is reported as the longest.
 - With no closure on record, *longest* and *may be longer* are blank, however much time is unknown.
 - Vehicles delayed and percent closed round a half up.
+- A year starts at midnight, Norwegian time, on the first day of `year_first_month`. Its name has no
+  leading zeros, so a study from the year 1 may start in `0/1`.
+- A closure's minutes go to the years that they fall in, but it's counted once, in the year of its
+  first minute in the study. So a year can have closed time and no closures.
+- A year is `part` if any day of it is outside the study, and otherwise `thin` if any season's months
+  in it have less than `min_recorded_percent` of their minutes on record. Those are the minutes that
+  really passed, so summer time takes an hour from spring and gives it to autumn.
+- The bridge's cover depends on the wind records alone, and never on a policy or a class.
+- A mean is the exact sum over its years, divided by their number and rounded once, a half up. So the
+  mean of vehicles delayed may differ from the mean of the years' printed figures.
+- A ferry log with no cancellations still gives `shared` rows.
 - An option that's given twice is refused, so the ferry's cancellations have to be in one file.
 - The library is called from this project only, so it isn't a package.
