@@ -27,15 +27,15 @@ pub fn norway() -> Zone {
 
 pub fn moment_of(minute: Minute) -> Moment { Moment.from_seconds(minute * 60) }
 
+// Midnight was between two minutes of UTC until the country took up standard time.
+fn first_minute(clocks: Zone, date: Date) -> Minute {
+  clocks.start_of_day(date).seconds().ceil_div(60)
+}
+
 pub fn Days.period(self) -> Period {
   clocks = norway()
   day_after = @last_day.plus_days(1) else panic("the last year is before 9999")
-
-  // Midnight was between two minutes of UTC until the country took up standard time.
-  Period {
-    from: clocks.start_of_day(@first_day).seconds().ceil_div(60),
-    to: clocks.start_of_day(day_after).seconds().ceil_div(60),
-  }
+  Period { from: first_minute(clocks, @first_day), to: first_minute(clocks, day_after) }
 }
 
 // One hour on the clock. A day has 23 or 25 of them when the clocks change.
@@ -82,4 +82,47 @@ pub fn Calendar.new(days: Days, rush_hours: [time.Hour], extra_holidays: [Date] 
   }
 
   Calendar { period, slots }
+}
+
+pub data Day { period: Period, season: Season }
+
+// As much of a year as is in the study. `is_whole` says that no day of it is left out.
+pub data Year { name: Text, period: Period, is_whole: Bool, days: List<Day> }
+
+// The years that the study touches, in order. Each starts on the first day of `first_month`.
+pub fn Calendar.years(self, first_month: time.Month) -> List<Year> {
+  clocks = norway()
+  var years = List<Year>(), now = @period.from
+  while now < @period.to {
+    date = clocks.to_local(moment_of(now)).date
+    number = if date.month < first_month { date.year - 1 } else { date.year }
+    whole = Period {
+      from: first_minute(clocks, Date { year: number, month: first_month, day: 1 }),
+      to: first_minute(clocks, Date { year: number + 1, month: first_month, day: 1 }),
+    }
+
+    period = Period { from: now, to: min(whole.to, @period.to) }
+    years.push(Year {
+      name: if first_month == 1 { "{number}" } else { "{number}/{number + 1}" },
+      period,
+      is_whole: period == whole,
+      days: days_in(clocks, period),
+    })
+
+    now = period.to
+  }
+
+  years
+}
+
+fn days_in(clocks: Zone, period: Period) -> List<Day> {
+  var days = List<Day>(), now = period.from
+  while now < period.to {
+    date = clocks.to_local(moment_of(now)).date
+    next = first_minute(clocks, date.plus_days(1) else panic("the last year is before 9999"))
+    days.push(Day { period: Period { from: now, to: next }, season: season_of(date.month) })
+    now = next
+  }
+
+  days
 }

@@ -79,3 +79,45 @@ test "slots follow the clock's hours after the change to standard time" {
   last = Calendar.new(days, []).slots.last() else panic("three years have hours")
   expect last.hour == 23 and last.period.minutes() == 60
 }
+
+fn years_of(first_day: Str, last_day: Str, first_month: time.Month) -> List<Year> {
+  Calendar.new(Days { first_day: date(first_day), last_day: date(last_day) }, []).years(first_month)
+}
+
+fn outline(years: [Year]) -> List<Text> {
+  years.map(year => "{year.name} {if year.is_whole { "has all" } else { "has" }} {year.days.size}")
+}
+
+test "a year is whole only if its first and last days are in the study" {
+  expect outline(years_of("2023-01-01", "2024-12-31", 1))
+    == ["2023 has all 365", "2024 has all 366"]
+  expect outline(years_of("2023-01-02", "2024-12-30", 1)) == ["2023 has 364", "2024 has 365"]
+  expect outline(years_of("2023-06-30", "2024-07-01", 7))
+    == ["2022/2023 has 1", "2023/2024 has all 366", "2024/2025 has 1"]
+}
+
+test "a year starts at Norwegian midnight, in any month" {
+  month = each(1..=12)
+  year = years_of("2022-12-31", "2023-12-31", month)[1]
+  expect norway().format("%F %H:%M", moment_of(year.period.from))
+    == "2023-{month.zero_pad(2)}-01 00:00"
+}
+
+test "a year may reach outside the dates that a study can have" {
+  expect outline(years_of("0001-01-01", "0001-02-01", 2)) == ["0/1 has 31", "1/2 has 1"]
+  expect outline(years_of("9998-12-01", "9998-12-31", 12)) == ["9998/9999 has 31"]
+}
+
+test "a year's days are the calendar's, however the clocks changed" {
+  number = each(1893, 1894, 1895, 1916, 1940, 1945, 1960, 2024)
+  days = Days { first_day: date("{number}-01-01"), last_day: date("{number}-12-31") }
+  hours = Calendar.new(days, [])
+  clocks = norway()
+  by_date = hours.slots.chunks_by(slot => clocks.to_local(moment_of(slot.period.from)).date)
+  expected = by_date.map(slots => Day {
+    period: Period { from: slots[0].period.from, to: slots[slots.size - 1].period.to },
+    season: slots[0].season,
+  })
+
+  expect hours.years(each(1, 4, 5, 10)).flat_map(year => year.days) == expected
+}
