@@ -1,4 +1,5 @@
 // The library's front door: compares closure policies with each other and with the ferry.
+import time
 import ./calendar { Calendar }
 import ./closures { CalmMinutes, Rule }
 import ./ferry { FerryLog }
@@ -11,6 +12,10 @@ import ./wind { Wind }
 // `limits` is by vehicle class.
 pub data Policy { name: Text, calm_minutes: CalmMinutes, limits: Map<Text, Limits> }
 
+// How much of each season has to be on record for a year to be trusted.
+pub type RecordedPercent = Int where 1 <= it <= 100
+pub const default_recorded_percent = 90
+
 // `traffic` is by vehicle class.
 pub data Study {
   calendar: Calendar,
@@ -18,6 +23,8 @@ pub data Study {
   traffic: Map<Text, Traffic>,
   policies: List<Policy>,
   ferry: FerryLog? = none,
+  year_first_month: time.Month = 1,
+  min_recorded_percent: RecordedPercent = default_recorded_percent,
 }
 
 pub type Crossing = bridge(policy: Text) | ferry

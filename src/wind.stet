@@ -2,7 +2,8 @@
 
 must only panic explicitly
 
-import ./period { Minute, forever }
+import ./period { Minute, Period, forever }
+import ./timeline { Timeline }
 
 // In metres per second. A limit may be any of these.
 pub type Speed = Decimal(2) where 0 <= it <= 120
@@ -104,4 +105,16 @@ pub fn Wind.new(take records: List<Record>, record_minutes: RecordMinutes) -> Wi
   }
 
   Wind { readings }
+}
+
+// Returns a timeline that's open in each minute that has a reading, and unknown in the others.
+pub fn Wind.on_record(self, period: Period) -> Timeline {
+  var timeline = Timeline.new(period.from)
+  for reading in @readings {
+    timeline.extend(min(reading.from, period.to), :unknown)
+    timeline.extend(min(reading.to, period.to), :open)
+  }
+
+  timeline.extend(period.to, :unknown)
+  timeline
 }

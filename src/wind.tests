@@ -52,3 +52,16 @@ test "a record may stand forever unless another follows, and no longer" {
     == [99, 99 + forever]
   expect RecordMinutes.of(each(forever + 1, Int.max_value())) is none
 }
+
+test "a minute is on record if it has a speed, with or without a direction" {
+  records: List<Record> = [
+    record(-5, 5),
+    Record { at: 10, speed: 30, direction: none },
+    record(14, none),
+    record(28, 5),
+    record(50, 5),
+  ]
+  spans = Wind.new(records, 10).on_record(Period { from: 0, to: 30 }).spans
+  expect spans.map(span => "{span.state} to {span.to}")
+    == ["open to 5", "unknown to 10", "open to 14", "unknown to 28", "open to 30"]
+}

@@ -5,7 +5,7 @@ import ../calendar { Calendar, Days }
 import ../ferry { FerryLog }
 import ../limits { Limits, Sector, limit_for }
 import ../period { Minutes, Period }
-import ../study { Policy, Study }
+import ../study { Policy, RecordedPercent, Study, default_recorded_percent }
 import ../traffic { Traffic }
 import ../wind { Speed, Wind }
 import ./sheet { Invalid }
@@ -17,6 +17,8 @@ pub data Plan {
   extra_holidays: List<Date> = [],
   // The days for which the ferry's cancellations were recorded, if they aren't the study's.
   ferry_period: Days? = none,
+  year_first_month: time.Month = 1,
+  min_recorded_percent: RecordedPercent = default_recorded_percent,
   policies: List<PolicyEntry>,
 }
   where record_minutes > 0, "record_minutes has to be at least 1",
@@ -56,7 +58,15 @@ pub fn Plan.study(
   })
 
   policies = @policies.map(entry => entry.policy())
-  Study { calendar: @calendar(), wind, traffic, policies, ferry }
+  Study {
+    calendar: @calendar(),
+    wind,
+    traffic,
+    policies,
+    ferry,
+    year_first_month: @year_first_month,
+    min_recorded_percent: @min_recorded_percent,
+  }
 }
 
 pub fn Plan.calendar(self) -> Calendar { Calendar.new(@period, @rush_hours, @extra_holidays) }

@@ -84,3 +84,23 @@ test "a class or a field that's given twice is refused, since one of the two wou
   )
   expect read_plan(plan_text(policy_text).replace(once, twice)) fails Invalid { .. }
 }
+
+fn plan_with(field: Str, value: Str) -> Text {
+  plan_text(policy_text).replace(`"policies"`, "\"{field}\": {value}, \"policies\"")
+}
+
+test "years start in January and need 90 percent on record, unless the plan says otherwise" {
+  plan = read_plan(plan_text(policy_text))
+  expect plan.year_first_month == 1 and plan.min_recorded_percent == 90
+
+  (month, percent) = each((1, 1), (12, 100))
+  expect read_plan(plan_with("year_first_month", "{month}")).year_first_month == month
+  expect read_plan(plan_with("min_recorded_percent", "{percent}")).min_recorded_percent == percent
+}
+
+test "a first month or a share on record that isn't a whole number in its range is named" {
+  (field, too_high) = each(("year_first_month", "13"), ("min_recorded_percent", "101"))
+  for value in [too_high, "0", "-1", "7.5", `"7"`, "null", "true", "[7]"] {
+    expect complaint(plan_with(field, value)).contains(field)
+  }
+}

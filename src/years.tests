@@ -1,0 +1,49 @@
+import ./samples { cancelled, days, study_of }
+
+fn covers(study: Study) -> List<Cover> { rate(study).map(rated => rated.bridge) }
+
+test "a season may have exactly the least share on record, and not a minute less" {
+  // Winter has 90 days, of which this gap takes 9.
+  (end, cover) =
+    each(("2023-01-19T00:00+01:00", Cover.good), ("2023-01-19T00:01+01:00", Cover.thin))
+  study = study_of("2023-01-01", "2023-12-31", [("2023-01-10T00:00+01:00", none), (end, 5)])
+  expect covers(study) == [cover]
+  expect covers(Study { ..study, min_recorded_percent: 89 }) == [:good]
+  expect covers(Study { ..study, min_recorded_percent: 91 }) == [:thin]
+}
+
+test "summer time takes an hour from spring, and gives it to autumn" {
+  // A tenth of spring is 9 days and 4:42, and a tenth of autumn is 9 days and 2:30.
+  (start, end, cover) = each(
+    ("2023-04-01T00:00Z", "2023-04-10T04:42Z", Cover.good),
+    ("2023-04-01T00:00Z", "2023-04-10T04:43Z", Cover.thin),
+    ("2023-09-01T00:00Z", "2023-09-10T02:30Z", Cover.good),
+    ("2023-09-01T00:00Z", "2023-09-10T02:31Z", Cover.thin),
+  )
+  expect covers(study_of("2023-01-01", "2023-12-31", [(start, none), (end, 5)])) == [cover]
+}
+
+test "a winter is the winter months of its own year" {
+  study = study_of("2022-01-01", "2023-12-31", [
+    ("2022-12-10T00:00Z", none),
+    ("2022-12-15T00:00Z", 5),
+    ("2023-01-10T00:00Z", none),
+    ("2023-01-15T00:00Z", 5),
+  ])
+  expect covers(study) == [:good, :good]
+  expect covers(Study { ..study, year_first_month: 7 }) == [:part, :thin, :part]
+}
+
+test "a part year is never thin, even with nothing on record" {
+  study = study_of("2022-01-02", "2023-12-31", [("2021-01-01T00:00Z", none)])
+  expect covers(Study { ..study, min_recorded_percent: 1 }) == [:part, :thin]
+}
+
+test "the ferry is on record in its period, cancelled or not" {
+  var study = study_of("2021-01-01", "2024-01-01")
+  expect rate(study).all(rated => rated.ferry is none)
+
+  study.ferry =
+    cancelled(days("2022-01-10", "2025-12-31"), [("2021-01-01T00:00Z", "2023-07-01T00:00Z")])
+  expect rate(study).map(rated => rated.ferry) == [:thin, :good, :good, :part]
+}
