@@ -84,6 +84,22 @@ pub fn Calendar.new(days: Days, rush_hours: [time.Hour], extra_holidays: [Date] 
   Calendar { period, slots }
 }
 
+// The hours of a part of the study.
+pub fn Calendar.during(self, period: Period) -> Calendar {
+  require @period.from <= period.from and period.to <= @period.to
+
+  var slots = List<Slot>(), now = period.from
+  var at = @slots.partition_point(slot => slot.period.to <= period.from)
+  while now < period.to {
+    next = min(@slots[at].period.to, period.to)
+    slots.push(Slot { ..@slots[at], period: Period { from: now, to: next } })
+    now = next
+    at += 1
+  }
+
+  Calendar { period, slots }
+}
+
 pub data Day { period: Period, season: Season }
 
 // As much of a year as is in the study. `is_whole` says that no day of it is left out.

@@ -92,7 +92,7 @@ pub spec fn delayed_during(
 // No minute is lost or counted twice, and each is counted under its own season and kind of hour.
 pub spec fn Losses.has_minutes_of(self, timeline: Timeline, hours: Calendar) -> Bool {
   in_all = every state: State {
-    @minutes_in_all(state) == timeline.count(state, timeline.from, timeline.to)
+    @minutes_in_all(state) == timeline.count(state, hours.period.from, hours.period.to)
   }
 
   in_all and every season: Season, is_rush: Bool, state: State {
@@ -115,8 +115,9 @@ pub spec fn Losses.has_delays_of(
   }
 }
 
+// `hours` may be just a part of the timeline, such as one year.
 pub fn Losses.new(timeline: Timeline, hours: Calendar, traffic: Traffic) -> Losses {
-  require timeline.from == hours.period.from and timeline.to == hours.period.to
+  require timeline.from <= hours.period.from and hours.period.to <= timeline.to
 
   claim result.has_minutes_of(timeline, hours)
   claim result.has_delays_of(timeline, hours, traffic)
@@ -126,8 +127,8 @@ pub fn Losses.new(timeline: Timeline, hours: Calendar, traffic: Traffic) -> Loss
     invariant every state: State {
       losses.minutes_in_all(state) == timeline.count(
         state,
-        timeline.from,
-        calendar.end_of(timeline.from, hours.slots[..index]),
+        hours.period.from,
+        calendar.end_of(hours.period.from, hours.slots[..index]),
       )
     }
 

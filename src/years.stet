@@ -1,7 +1,9 @@
-// Cuts a study into years, and says which of them can be trusted.
+// Cuts a study into years, says which of them can be trusted, and measures each.
 import ./calendar { Season, Year }
-import ./study { RecordedPercent, Study }
-import ./timeline { Timeline }
+import ./losses { Losses }
+import ./period { Minute, Period }
+import ./study { Outcome, RecordedPercent, Study }
+import ./timeline { Closure, Timeline }
 
 pub type Cover = part | thin | good
 
@@ -31,4 +33,49 @@ pub fn rate(study: Study) -> List<RatedYear> {
     bridge: cover_of(year, wind, study.min_recorded_percent),
     ferry: ferry.map(records => cover_of(year, records, study.min_recorded_percent)),
   })
+}
+
+// How one vehicle class fares on one crossing, in the study's minutes of one year.
+pub data Annual {
+  name: Text,
+  period: Period,
+  cover: Cover,
+  losses: Losses,
+  // Those whose first minute in the study is in this year.
+  closures: Int,
+  // The days with at least one closed minute.
+  days_hit: Int,
+}
+
+// Measures one of the study's outcomes in each of these years.
+pub fn measure(study: Study, outcome: Outcome, years: [RatedYear]) -> List<Annual> {
+  traffic = study.traffic.get(outcome.vehicle_class) else panic("the outcome is the study's")
+  closures = outcome.timeline.closures()
+  years.map(rated => {
+    period = rated.year.period
+    Annual {
+      name: rated.year.name,
+      period,
+      cover: match outcome.crossing {
+        :bridge(_) => rated.bridge
+        :ferry => rated.ferry else panic("the study has a ferry")
+      },
+      losses: Losses.new(outcome.timeline, study.calendar.during(period), traffic),
+      closures: started_before(closures, period.to) - started_before(closures, period.from),
+      days_hit: rated.year.days.count(day => outcome.timeline.tally(day.period).closed > 0),
+    }
+  })
+}
+
+// The closures have to be in order.
+fn started_before(closures: [Closure], minute: Minute) -> Int {
+  closures.partition_point(closure => closure.period.from < minute)
+}
+
+pub data History { outcome: Outcome, years: List<Annual> }
+
+// The comparison's outcomes in their order, each with every year that the study touches.
+pub fn compare(study: Study) -> List<History> {
+  years = rate(study)
+  study.compare().map(outcome => History { outcome, years: measure(study, outcome, years) })
 }

@@ -47,3 +47,39 @@ test "the ferry is on record in its period, cancelled or not" {
     cancelled(days("2022-01-10", "2025-12-31"), [("2021-01-01T00:00Z", "2023-07-01T00:00Z")])
   expect rate(study).map(rated => rated.ferry) == [:thin, :good, :good, :part]
 }
+
+// The closed minutes, closures and days hit of each year.
+fn figures(study: Study) -> List<(Int, Int, Int)> {
+  compare(study)[0].years.map(year => {
+    (year.losses.total().minutes.closed, year.closures, year.days_hit)
+  })
+}
+
+test "a closure's minutes go to their own years, and it's counted in that of its first" {
+  (start, end, first, second) = each(
+    ("2022-12-31T23:59+01:00", "2023-01-01T00:00+01:00", (1, 1, 1), (0, 0, 0)),
+    ("2022-12-31T23:59+01:00", "2023-01-01T00:01+01:00", (1, 1, 1), (1, 0, 1)),
+    ("2023-01-01T00:00+01:00", "2023-01-01T00:01+01:00", (0, 0, 0), (1, 1, 1)),
+    ("2021-06-01T00:00+01:00", "2024-06-01T00:00+01:00", (2880, 1, 2), (4320, 0, 3)),
+  )
+  expect figures(study_of("2022-12-30", "2023-01-03", [(start, 25), (end, 5)])) == [first, second]
+}
+
+test "a calm period runs on into the next year" {
+  var study =
+    study_of("2023-06-30", "2023-07-01", [("2023-06-30T21:00Z", 25), ("2023-06-30T21:30Z", 5)])
+  study.year_first_month = 7
+  study.policies[0].calm_minutes = 45
+  expect figures(study) == [(60, 1, 1), (15, 0, 1)]
+}
+
+test "a day is hit once however many closures it has, and never by unknown time" {
+  // This day has 25 hours.
+  study = study_of("2023-10-28", "2023-10-30", [
+    ("2023-10-29T00:00+02:00", 25),
+    ("2023-10-29T00:01+02:00", none),
+    ("2023-10-29T23:59+01:00", 25),
+    ("2023-10-30T00:00+01:00", none),
+  ])
+  expect figures(study) == [(2, 2, 1)]
+}
