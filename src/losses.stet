@@ -36,6 +36,10 @@ pub fn Losses.during(self, season: Season, is_rush: Bool) -> Loss {
   @cells[cell_of(season, is_rush)]
 }
 
+pub fn Losses.closed_in_rush(self) -> Int {
+  Season.all.sum(season => @during(season, is_rush: true).minutes.closed)
+}
+
 pub fn Losses.total(self) -> Loss {
   claim every state: State { result.minutes.minutes(state) == @minutes_in_all(state) }
   claim result.delayed_parts == @delayed_in_all()

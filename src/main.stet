@@ -2,11 +2,13 @@
 import cli
 import io
 import system
+import ./grid { Grid }
 import ./input/plan
 import ./input/sheet { Invalid }
 import ./input/tables
 import ./reports
 import ./study { Study }
+import ./years
 
 // Counts the crossing hours that a bridge would lose to wind, under each closure policy.
 data Options {
@@ -22,7 +24,7 @@ Options is cli.Cli {
   plan as "PLAN", wind as "WIND", traffic as "TRAFFIC", report as "--report"
 }
 
-type Report = comparison | seasons | closures
+type Report = comparison | seasons | closures | years
 
 fn load<T: Owned>(file: cli.File, parse: fn(Str) -> T fails Invalid) -> T {
   contents = io.read(file.path())
@@ -45,24 +47,27 @@ fn load_study(options: Options) -> Study {
   given.study(wind, traffic, cancellations)
 }
 
+fn tabulate(study: Study, report: Report) -> Grid {
+  match report {
+    :comparison => reports.comparison(study.compare())
+    :seasons => reports.seasons(study.compare())
+    :closures => reports.closures(study.compare())
+    :years => reports.each_year(years.compare(study))
+  }
+}
+
 fn complain(exit_code: u8, message: Str) -> u8 {
   io.report(exit_code, "bridge-wind: {system.unquoted_line(message)}")
 }
 
 fn main() -> u8 {
   options = cli.read<Options>("bridge-wind", reject_repeats: true) catch e { return cli.report(e) }
-  outcomes = load_study(options).compare() catch e {
+  grid = tabulate(load_study(options), options.report) catch e {
     return match e {
       Invalid(invalid) => complain(1, invalid.message)
       study.Mismatch(mismatch) => complain(1, "{options.plan.text()}: {mismatch}")
       io.Error(error) => complain(2, "{error.unquoted()}")
     }
-  }
-
-  grid = match options.report {
-    :comparison => reports.comparison(outcomes)
-    :seasons => reports.seasons(outcomes)
-    :closures => reports.closures(outcomes)
   }
 
   output = if options.csv { grid.to_csv() } else { grid.to_text() }

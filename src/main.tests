@@ -399,3 +399,121 @@ test "every report counts just the part of a cancellation inside the ferry's per
     ]
   })
 }
+
+// Four storms, of which the second blows into a new year.
+const storms_text = `
+  time,speed,direction
+  2020-12-31T00:00+01:00,5,270
+  2021-02-10T06:00+01:00,25,270
+  2021-02-10T16:00+01:00,5,270
+  2021-12-31T22:00+01:00,25,270
+  2022-01-01T03:00+01:00,5,270
+  2022-11-09T20:00+01:00,21,270
+  2022-11-10T00:00+01:00,5,270
+  2023-01-11T07:00+01:00,25,270
+  2023-01-11T09:00+01:00,5,270
+  `
+
+// The winter of 2021 lacks just a tenth of its minutes, and that of 2022 one minute more. July 2023
+// has twenty days with no direction.
+const gaps_text = `
+  time,speed,direction
+  2020-12-31T00:00+01:00,5,270
+  2021-01-10T00:00+01:00,,
+  2021-01-19T00:00+01:00,5,270
+  2021-02-10T07:00+01:00,25,270
+  2021-02-10T08:01+01:00,5,270
+  2022-01-10T00:00+01:00,,
+  2022-01-15T00:00+01:00,5,270
+  2022-02-09T00:00+01:00,25,270
+  2022-02-09T19:00+01:00,5,270
+  2022-12-10T00:00+01:00,,
+  2022-12-14T00:01+01:00,5,270
+  2023-02-08T10:00+01:00,25,270
+  2023-02-08T12:00+01:00,5,270
+  2023-07-01T00:00+02:00,22,
+  2023-07-21T00:00+02:00,5,270
+  `
+
+const plain_policy = `{"name": "a", "calm_minutes": 0, "classes": {"car": {"limit": 20}}}`
+const sector_policy = `
+  {"name": "a", "calm_minutes": 60, "classes":
+    {"car": {"limit": 24, "sectors": [{"from": 225, "to": 315, "limit": 20}]}}}
+  `
+
+const late_ferry = `"ferry_period": {"first_day": "2022-07-01", "last_day": "2023-12-31"},`
+
+fn steady_rows(class: Str, workday: Int, holiday: Int) -> Text {
+  List<Text>.filled_by(24, hour => "{class},{hour},{workday},{holiday}\n").join("")
+}
+
+// Writes a study from 2021 to 2023, in which each record stands until the next.
+fn write_years(wind: Str, policies: Str, fields: Str = "", last_day: Str = "2023-12-31") {
+  write_file("wind", wind)
+  write_file("traffic", "class,hour,workday,holiday\n{steady_rows("car", 60, 30)}")
+  write_file(
+    "ferry",
+    """
+      from,to
+      2023-01-11T06:00+01:00,2023-01-11T12:00+01:00
+      2023-10-14T23:00+02:00,2023-10-15T01:00+02:00
+      """,
+  )
+  write_file(
+    "plan",
+    """
+      \{"period": \{"first_day": "2021-01-01", "last_day": "{last_day}"}, {fields}
+      "record_minutes": 2000000, "rush_hours": [7, 8], "policies": [{policies}]}
+      """,
+  )
+}
+
+test "each year is reported on each crossing" with scenarios {
+  with_tool(() => {
+    write_years(storms_text, plain_policy, late_ferry)
+    expect run_command("plan wind traffic --ferry ferry --report years --csv").stdout.lines() == [
+      "class,crossing,year,cover,open_minutes,closed_minutes,unknown_minutes,percent_closed,"
+        + "vehicles_delayed,in_rush_minutes,closures,days_hit",
+      "car,bridge (a),2021,good,524880,720,0,0.14,720,120,2,2",
+      "car,bridge (a),2022,good,525180,420,0,0.08,330,0,1,2",
+      "car,bridge (a),2023,good,525480,120,0,0.02,120,120,1,1",
+      "car,ferry,2021,thin,0,0,525600,,0,0,0,0",
+      "car,ferry,2022,thin,265020,0,260580,0.00,0,0,0,0",
+      "car,ferry,2023,good,525120,480,0,0.09,420,120,2,3",
+    ]
+  })
+}
+
+test "years from July keep each winter whole" with scenarios {
+  with_tool(() => {
+    write_years(storms_text, plain_policy, `"year_first_month": 7,`)
+    expect run_command("plan wind traffic --report years").stdout.lines() == [
+      "class  crossing    year       cover     open  closed  unknown  percent closed  vehicles delayed  in rush  closures  days hit",
+      "car    bridge (a)  2020/2021  part   4333:00   10:00     0:00            0.23               600     2:00         1         1",
+      "car    bridge (a)  2021/2022  good   8755:00    5:00     0:00            0.06               210     0:00         1         2",
+      "car    bridge (a)  2022/2023  good   8754:00    6:00     0:00            0.07               360     2:00         2         2",
+      "car    bridge (a)  2023/2024  part   4417:00    0:00     0:00            0.00                 0     0:00         0         0",
+    ]
+  })
+}
+
+test "a year's cover goes by the wind records, and not by the unknown time" with scenarios {
+  with_tool(() => {
+    write_years(gaps_text, sector_policy)
+    expect rows("--report years") == [
+      "car,bridge (a),2021,good,512459,121,13020,0.02,121,120,1,1",
+      "car,bridge (a),2022,thin,511319,1200,13081,0.23,1200,120,1,1",
+      "car,bridge (a),2023,good,496560,180,28860,0.04,180,0,1,1",
+    ]
+  })
+}
+
+test "a wrong first month or share on record is a mistake under every report" with scenarios {
+  (field, value) = each(("year_first_month", 13), ("min_recorded_percent", 0))
+  report = each(Report.all)
+  with_tool(() => {
+    write_years(storms_text, plain_policy, "\"{field}\": {value},")
+    result = run_command("plan wind traffic --report {report.name} --csv")
+    expect result.exit_code == 1 and result.stdout == "" and result.stderr.contains(field)
+  })
+}

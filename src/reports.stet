@@ -4,6 +4,7 @@ import ./grid { Cell, Column, Grid, Kind }
 import ./losses { Loss }
 import ./study { Outcome }
 import ./timeline { Tally }
+import ./years { History }
 
 // One row for each vehicle class and crossing.
 pub fn comparison(outcomes: [Outcome]) -> Grid {
@@ -18,7 +19,7 @@ pub fn comparison(outcomes: [Outcome]) -> Grid {
     longest = outcome.timeline.longest_closure()
     may_be_longer = longest.map(closure => outcome.timeline.may_have_longer_than(closure))
     cells: List<Cell> = [
-      :time(Season.all.sum(season => outcome.losses.during(season, is_rush: true).minutes.closed)),
+      :time(outcome.losses.closed_in_rush()),
       if outcome.closed_with_ferry is some(minutes) { :time(minutes) } else { :blank },
       :number("{outcome.timeline.closures().size}"),
       if longest is some(closure) { :time(closure.period.minutes()) } else { :blank },
@@ -66,6 +67,26 @@ pub fn closures(outcomes: [Outcome]) -> Grid {
 
   more = columns([("from", :words), ("to", :words), ("closed", :time), ("may be longer", :words)])
   Grid { columns: name_columns() + more, rows }
+}
+
+// One row for each vehicle class, crossing and year.
+pub fn each_year(histories: [History]) -> Grid {
+  var rows = List<List<Cell>>()
+  for history in histories {
+    for year in history.years {
+      cut: List<Cell> = [:words(year.name), :words(year.cover.name)]
+      cells: List<Cell> = [
+        :time(year.losses.closed_in_rush()),
+        :number("{year.closures}"),
+        :number("{year.days_hit}"),
+      ]
+      rows.push(name_cells(history.outcome) + cut + loss_cells(year.losses.total()) + cells)
+    }
+  }
+
+  cut_columns = columns([("year", :words), ("cover", :words)])
+  more = columns([("in rush", :time), ("closures", :number), ("days hit", :number)])
+  Grid { columns: name_columns() + cut_columns + loss_columns() + more, rows }
 }
 
 fn columns(titles: [(Str, Kind)]) -> List<Column> {
