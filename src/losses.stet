@@ -5,7 +5,7 @@ import ./traffic { Traffic }
 
 // A flow of 0.01 vehicles an hour, held up for one minute, is the smallest amount of delayed
 // traffic. Counting in those parts keeps sums exact.
-const parts_per_vehicle = 100 * 60
+pub const parts_per_vehicle = 100 * 60
 
 pub data Loss { minutes: Tally = Tally {}, delayed_parts: Int = 0 }
 

@@ -6,6 +6,7 @@ import ./grid { Grid }
 import ./input/plan
 import ./input/sheet { Invalid }
 import ./input/tables
+import ./means
 import ./reports
 import ./study { Study }
 import ./years
@@ -24,7 +25,7 @@ Options is cli.Cli {
   plan as "PLAN", wind as "WIND", traffic as "TRAFFIC", report as "--report"
 }
 
-type Report = comparison | seasons | closures | years
+type Report = comparison | seasons | closures | years | mean
 
 fn load<T: Owned>(file: cli.File, parse: fn(Str) -> T fails Invalid) -> T {
   contents = io.read(file.path())
@@ -53,6 +54,7 @@ fn tabulate(study: Study, report: Report) -> Grid {
     :seasons => reports.seasons(study.compare())
     :closures => reports.closures(study.compare())
     :years => reports.each_year(years.compare(study))
+    :mean => reports.mean_year(means.compare(study))
   }
 }
 

@@ -517,3 +517,53 @@ test "a wrong first month or share on record is a mistake under every report" wi
     expect result.exit_code == 1 and result.stdout == "" and result.stderr.contains(field)
   })
 }
+
+test "the mean year is given over the bridge's years, and over those shared with the ferry"
+    with scenarios {
+  policies = `
+    {"name": "a", "calm_minutes": 0, "classes": {"car": {"limit": 20}, "truck": {"limit": 15}}},
+    {"name": "b", "calm_minutes": 60, "classes": {"car": {"limit": 30}, "truck": {"limit": 24}}}
+    `
+  with_tool(() => {
+    write_years(storms_text, policies, late_ferry)
+    write_file(
+      "traffic",
+      "class,hour,workday,holiday\n{steady_rows("car", 60, 30)}{steady_rows("truck", 9, 3)}",
+    )
+    expect run_command("plan wind traffic --ferry ferry --report mean --csv").stdout.lines() == [
+      "class,crossing,basis,years,closed_minutes,unknown_minutes,vehicles_delayed,in_rush_minutes,"
+        + "closures,days_hit,worst_year,worst_closed_minutes",
+      "car,bridge (a),wind,3,420,0,390,80,1.33,1.67,2021,720",
+      "car,bridge (b),wind,3,0,0,0,0,0.00,0.00,2021,0",
+      "car,bridge (a),shared,1,120,0,120,120,1.00,1.00,2023,120",
+      "car,bridge (b),shared,1,0,0,0,0,0.00,0.00,2023,0",
+      "car,ferry,shared,1,480,0,420,120,2.00,3.00,2023,480",
+      "truck,bridge (a),wind,3,420,0,57,80,1.33,1.67,2021,720",
+      "truck,bridge (b),wind,3,400,0,52,80,1.00,1.33,2021,780",
+      "truck,bridge (a),shared,1,120,0,18,120,1.00,1.00,2023,120",
+      "truck,bridge (b),shared,1,180,0,27,120,1.00,1.00,2023,180",
+      "truck,ferry,shared,1,480,0,60,120,2.00,3.00,2023,480",
+    ]
+  })
+}
+
+test "the mean leaves out a thin year, and isn't scaled up for unknown time" with scenarios {
+  with_tool(() => {
+    write_years(gaps_text, sector_policy)
+    expect rows("--report mean") == ["car,bridge (a),wind,2,151,20940,151,60,1.00,1.00,2023,180"]
+  })
+}
+
+test "a basis with no year has blanks" with scenarios {
+  with_tool(() => {
+    write_years(gaps_text, sector_policy, `"min_recorded_percent": 89,` + late_ferry, "2023-12-30")
+    result = run_command("plan wind traffic --ferry ferry --report mean")
+    expect result.exit_code == 0 and result.stderr == ""
+    expect result.stdout.lines() == [
+      "class  crossing    basis   years  closed  unknown  vehicles delayed  in rush  closures  days hit  worst year  worst closed",
+      "car    bridge (a)  wind        2   11:01   217:31               661     2:00      1.00      1.00  2022               20:00",
+      "car    bridge (a)  shared      0       -        -                 -        -         -         -  -                      -",
+      "car    ferry       shared      0       -        -                 -        -         -         -  -                      -",
+    ]
+  })
+}

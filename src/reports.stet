@@ -2,6 +2,7 @@
 import ./calendar { Season }
 import ./grid { Cell, Column, Grid, Kind }
 import ./losses { Loss }
+import ./means { Average }
 import ./study { Outcome }
 import ./timeline { Tally }
 import ./years { History }
@@ -87,6 +88,44 @@ pub fn each_year(histories: [History]) -> Grid {
   cut_columns = columns([("year", :words), ("cover", :words)])
   more = columns([("in rush", :time), ("closures", :number), ("days hit", :number)])
   Grid { columns: name_columns() + cut_columns + loss_columns() + more, rows }
+}
+
+// One row for each vehicle class, basis and crossing.
+pub fn mean_year(averages: [Average]) -> Grid {
+  figures = columns([
+    ("closed", :time),
+    ("unknown", :time),
+    ("vehicles delayed", :number),
+    ("in rush", :time),
+    ("closures", :number),
+    ("days hit", :number),
+    ("worst year", :words),
+    ("worst closed", :time),
+  ])
+  rows = averages.map(average => {
+    basis: List<Cell> = [:words(average.basis.name), :number("{average.years.size}")]
+    cells: List<Cell> = if average.mean is some(mean) {
+      [
+        :time(mean.closed),
+        :time(mean.unknown),
+        :number("{mean.vehicles_delayed}"),
+        :time(mean.closed_in_rush),
+        :number("{mean.closures}"),
+        :number("{mean.days_hit}"),
+        :words(mean.worst.name),
+        :time(mean.worst.losses.total().minutes.closed),
+      ]
+    } else {
+      List.filled(figures.size, Cell.blank)
+    }
+
+    name_cells(average.outcome) + basis + cells
+  })
+
+  Grid {
+    columns: name_columns() + columns([("basis", :words), ("years", :number)]) + figures,
+    rows,
+  }
 }
 
 fn columns(titles: [(Str, Kind)]) -> List<Column> {
