@@ -1,6 +1,7 @@
 // These tests run the real main on a simulated machine. Their figures were worked out by hand.
 import server/scenarios { CommandResult, read_file, run_command, write_file }
 import ./model
+import ./year_model
 
 // Friday 31 May and Saturday 1 June 2024, which are in different seasons.
 const plan_text = `
@@ -565,5 +566,19 @@ test "a basis with no year has blanks" with scenarios {
       "car    bridge (a)  shared      0       -        -                 -        -         -         -  -                      -",
       "car    ferry       shared      0       -        -                 -        -         -         -  -                      -",
     ]
+  })
+}
+
+test "the years and their mean agree with a model that counts single hours" (case: year_model.Case)
+    with scenarios {
+  set_time_limit(120s)
+  with_tool(() => {
+    write_file("plan", case.plan_text())
+    write_file("wind", case.wind_text())
+    write_file("traffic", year_model.traffic_text())
+    write_file("ferry", case.ferry_text())
+    expected = case.reports()
+    expect rows("--ferry ferry --report years") == expected.years
+    expect rows("--ferry ferry --report mean") == expected.mean
   })
 }

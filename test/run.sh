@@ -48,6 +48,18 @@ grep -q "^truck  bridge (A)  392654:30  27394:30  18263:00 " out
 "$PROGRAM" plan.json wind.csv traffic.csv --csv --report closures > out
 [ "$(wc -l < out)" -eq $((days + 1)) ]
 
+"$PROGRAM" plan.json wind.csv traffic.csv --csv --report years > out
+[ "$(grep -c ,good, out)" -eq 100 ]
+grep -qx "truck,bridge (A),2024,good,$((366 * 1290)),$((366 * 90)),$((366 * 60)),6.52,$((366 * 90)),0,366,366" out
+
+# The mean year has 365.26 days, and the first leap year is the worst.
+cat > expected <<END
+car,bridge (A),wind,50,0,21916,0,0,0.00,0.00,1975,0
+truck,bridge (A),wind,50,32873,21916,32873,0,365.26,365.26,1976,$((366 * 90))
+END
+"$PROGRAM" plan.json wind.csv traffic.csv --csv --report mean > out
+tail -n +2 out | diff expected -
+
 # A report that couldn't be written in full mustn't pass for a finished one.
 if [ -w /dev/full ]; then
   code=0
