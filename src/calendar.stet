@@ -3,7 +3,7 @@ import time { Date }
 import tzdata
 import zone { Zone }
 import ./holidays
-import ./period { Minute, Period }
+import ./period { Minute, Period, fill }
 
 pub type Season = winter | spring | summer | autumn
 
@@ -40,6 +40,12 @@ pub fn Days.period(self) -> Period {
 
 // One hour on the clock. A day has 23 or 25 of them when the clocks change.
 pub data Slot { period: Period, season: Season, day: DayKind, hour: time.Hour, is_rush: Bool }
+
+pub spec fn Slot.is_part_of(self, other: Slot) -> Bool {
+  self == Slot { ..other, period: @period }
+    and other.period.from <= @period.from
+    and @period.to <= other.period.to
+}
 
 pub type Calendar { pub readonly period: Period, pub readonly slots: List<Slot> }
   // The slots cover the period in order, with no gap and no overlap.
@@ -88,9 +94,19 @@ pub fn Calendar.new(days: Days, rush_hours: [time.Hour], extra_holidays: [Date] 
 pub fn Calendar.during(self, period: Period) -> Calendar {
   require @period.from <= period.from and period.to <= @period.to
 
+  claim result.period == period
+  claim every slot in result.slots {
+    any own in @slots { slot.is_part_of(own) }
+  }
+
   var slots = List<Slot>(), now = period.from
   var at = @slots.partition_point(slot => slot.period.to <= period.from)
   while now < period.to {
+    invariant period.from <= now <= period.to and is_cut_into(period.from, now, slots)
+    invariant if now < period.to {
+      0 <= at < @slots.size and @slots[at].period.from <= now <= @slots[at].period.to
+    }
+
     next = min(@slots[at].period.to, period.to)
     slots.push(Slot { ..@slots[at], period: Period { from: now, to: next } })
     now = next
@@ -107,9 +123,14 @@ pub data Year { name: Text, period: Period, is_whole: Bool, days: List<Day> }
 
 // The years that the study touches, in order. Each starts on the first day of `first_month`.
 pub fn Calendar.years(self, first_month: time.Month) -> List<Year> {
+  claim fill(result.map(year => year.period), @period.from, @period.to)
+
   clocks = norway()
   var years = List<Year>(), now = @period.from
   while now < @period.to {
+    invariant @period.from <= now <= @period.to
+    invariant fill(years.map(year => year.period), @period.from, now)
+
     date = clocks.to_local(moment_of(now)).date
     number = if date.month < first_month { date.year - 1 } else { date.year }
     whole = Period {

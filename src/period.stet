@@ -14,3 +14,10 @@ pub type Minutes = Int where 0 <= it <= forever
 pub data Period { from: Minute, to: Minute } where from <= to
 
 pub fn Period.minutes(self) -> Int { @to - @from }
+
+// The parts cover `from..to` in order, with no gap and no overlap.
+pub spec fn fill(parts: [Period], from: Int, to: Int) -> Bool {
+  (parts.last()?.to else from) == to and every i, each in parts {
+    each.from == (parts.get(i - 1)?.to else from) and from <= each.from and each.to <= to
+  }
+}

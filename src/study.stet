@@ -205,6 +205,7 @@ fn Study.measure(
   take timeline: Timeline,
   ferry: Timeline?,
 ) -> Outcome {
+  proved require timeline.from == @calendar.period.from and timeline.to == @calendar.period.to
   proved require (ferry is none) == (@ferry is none)
   proved require if ferry is some(other) and @ferry is some(log) {
     every minute in @calendar.period.from..@calendar.period.to {
