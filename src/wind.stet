@@ -107,10 +107,26 @@ pub fn Wind.new(take records: List<Record>, record_minutes: RecordMinutes) -> Wi
   Wind { readings }
 }
 
+pub spec fn Wind.has_reading_at(self, minute: Int) -> Bool {
+  any reading in @readings { reading.from <= minute < reading.to }
+}
+
 // Returns a timeline that's open in each minute that has a reading, and unknown in the others.
 pub fn Wind.on_record(self, period: Period) -> Timeline {
+  claim result.from == period.from and result.to == period.to
+  claim every minute in period.from..period.to {
+    (result.state_at(minute) != :unknown) == @has_reading_at(minute)
+  }
+
   var timeline = Timeline.new(period.from)
-  for reading in @readings {
+  for index, reading in @readings {
+    invariant timeline.from == period.from and timeline.to <= period.to
+    invariant every minute in period.from..timeline.to {
+      (timeline.state_at(minute) != :unknown) == @has_reading_at(minute)
+    }
+
+    invariant every i in 0..index { min(@readings[i].to, period.to) <= timeline.to }
+
     timeline.extend(min(reading.from, period.to), :unknown)
     timeline.extend(min(reading.to, period.to), :open)
   }

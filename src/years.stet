@@ -8,16 +8,35 @@ import ./timeline { Closure, State, Timeline }
 pub type Cover = part | thin | good
 
 // `records` is unknown in just the minutes that aren't on record.
+pub spec fn Cover.describes(self, year: Year, records: Timeline, min_percent: Int) -> Bool {
+  has_thin_season = any season: Season { lacks_records(year, season, records, min_percent) }
+  (self == :part) != year.is_whole and (self == :thin) == (year.is_whole and has_thin_season)
+}
+
+pub spec fn lacks_records(year: Year, season: Season, records: Timeline, min_percent: Int) -> Bool {
+  days = year.days.filter(day => day.season == season)
+  missing = days.sum(day => records.count(:unknown, day.period.from, day.period.to))
+  100 * missing > (100 - min_percent) * days.sum(day => day.period.to - day.period.from)
+}
+
 fn cover_of(year: Year, records: Timeline, min_percent: RecordedPercent) -> Cover {
+  claim result.describes(year, records, min_percent)
+
   if not year.is_whole { return :part }
   for season in Season.all {
-    days = year.days.filter(day => day.season == season)
-    minutes = days.sum(day => day.period.minutes())
-    missing = days.sum(day => records.tally(day.period).unknown)
-    if 100 * (minutes - missing) < min_percent * minutes { return :thin }
+    if is_thin(year, season, records, min_percent) { return :thin }
   }
 
   :good
+}
+
+fn is_thin(year: Year, season: Season, records: Timeline, min_percent: RecordedPercent) -> Bool {
+  claim result == lacks_records(year, season, records, min_percent)
+
+  days = year.days.filter(day => day.season == season)
+  minutes = days.sum(day => day.period.minutes())
+  missing = days.sum(day => records.tally(day.period).unknown)
+  100 * (minutes - missing) < min_percent * minutes
 }
 
 // A year with its cover on each crossing. `ferry` is none if the study has no ferry.
@@ -26,11 +45,33 @@ pub data RatedYear { year: Year, bridge: Cover, ferry: Cover? }
 // The bridge is rated by the wind records, and not by its unknown time, which depends on the
 // policy.
 pub fn rate(study: Study) -> List<RatedYear> {
+  claim result.map(rated => rated.year) == study.calendar.years(study.year_first_month)
   claim fill(
     result.map(rated => rated.year.period),
     study.calendar.period.from,
     study.calendar.period.to,
   )
+
+  claim every rated in result {
+    rated.bridge.describes(
+      rated.year,
+      study.wind.on_record(study.calendar.period),
+      study.min_recorded_percent,
+    )
+  }
+
+  claim every rated in result {
+    if study.ferry is some(log) {
+      rated.ferry is some(cover)
+        and cover.describes(
+          rated.year,
+          log.timeline(study.calendar.period),
+          study.min_recorded_percent,
+        )
+    } else {
+      rated.ferry is none
+    }
+  }
 
   wind = study.wind.on_record(study.calendar.period)
   ferry = study.ferry.map(log => log.timeline(study.calendar.period))
@@ -61,12 +102,22 @@ pub spec fn Annual.has_counts_of(self, timeline: Timeline, closures: [Closure]) 
     }
 }
 
-// Measures one of the study's outcomes in each of these years.
-pub fn measure(study: Study, outcome: Outcome, years: [RatedYear]) -> List<Annual> {
-  claim result.size == years.size and every i, annual in result {
-    annual.name == years[i].year.name and annual.period == years[i].year.period
+pub spec fn Annual.is_of(self, rated: RatedYear, outcome: Outcome) -> Bool {
+  days_hit = rated.year.days.count(
+    day => outcome.timeline.count(:closed, day.period.from, day.period.to) > 0
+  )
+  has_cover = if outcome.crossing == :ferry {
+    rated.ferry == @cover
+  } else {
+    rated.bridge == @cover
   }
 
+  @name == rated.year.name and @period == rated.year.period and @days_hit == days_hit and has_cover
+}
+
+// Measures one of the study's outcomes in each of these years.
+pub fn measure(study: Study, outcome: Outcome, years: [RatedYear]) -> List<Annual> {
+  claim result.size == years.size and every i, annual in result { annual.is_of(years[i], outcome) }
   claim every annual in result {
     annual.has_counts_of(outcome.timeline, outcome.timeline.closures())
   }

@@ -43,6 +43,8 @@ pub fn Plan.study(
   take cancellations: List<Period>?,
 ) -> Study {
   claim result.calendar.period == @period.period()
+  claim result.year_first_month == @year_first_month
+  claim result.min_recorded_percent == @min_recorded_percent
   claim result.wind == old wind and identical(result.traffic, old traffic)
   claim result.policies.size == @policies.size
     and every i, entry in @policies { entry.describes(result.policies[i]) }
