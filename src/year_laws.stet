@@ -1,7 +1,9 @@
 // What the study group can rely on in the years and their mean. None of this is compiled.
+import ./means { Average }
+import ./period { Period }
 import ./study { Study }
 import ./timeline { Closure, State, Timeline }
-import ./years { Annual, History }
+import ./years { Annual, History, RatedYear }
 
 // The years' open, closed and unknown minutes, and their closures, add up exactly to the
 // comparison's.
@@ -63,4 +65,39 @@ proof fn closures_join(closures: [Closure], from: Int, middle: Int, to: Int) {
   if closures.size > 0 {
     closures_join(closures[..closures.size - 1], from, middle, to)
   }
+}
+
+// All rows on one basis average the very same years, and never a part or thin one.
+pub proof fn one_basis_has_the_same_good_years(study: Study, row: Average, other: Average) {
+  require means.compare(study) returns rows and rows.has(row) and rows.has(other)
+  require row.basis == other.basis
+
+  claim row.years.size == other.years.size and every i, year in row.years {
+    year.name == other.years[i].name and year.period == other.years[i].period
+  }
+
+  claim every year in row.years { year.cover == :good }
+}
+
+// No good year is left out, and a shared one is good for both the bridge and the ferry.
+pub proof fn a_basis_has_just_its_years(study: Study, row: Average, period: Period) {
+  require means.compare(study) returns rows and rows.has(row)
+
+  claim row.years.any(year => year.period == period) == any rated in years.rate(study) {
+    rated.year.period == period
+      and rated.bridge == :good
+      and if row.basis == :shared { rated.ferry == :good }
+  }
+
+  spec chosen = row.basis.years_among(years.rate(study))
+  prove row.is_over(chosen)
+  same_periods(row, chosen, period)
+}
+
+proof fn same_periods(row: Average, chosen: [RatedYear], period: Period) {
+  require row.is_over(chosen)
+  claim row.years.any(year => year.period == period)
+    == any rated in chosen { rated.year.period == period }
+
+  prove every i, rated in chosen { row.years[i].period == rated.year.period }
 }

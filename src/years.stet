@@ -94,12 +94,16 @@ pub data Annual {
   days_hit: Int,
 }
 
+pub spec fn Annual.has_minutes_of(self, timeline: Timeline) -> Bool {
+  every state: State {
+    @losses.minutes_in_all(state) == timeline.count(state, @period.from, @period.to)
+  }
+}
+
 // Its minutes and closures are those that the timeline has in its period.
 pub spec fn Annual.has_counts_of(self, timeline: Timeline, closures: [Closure]) -> Bool {
   @closures == closures.count(closure => @period.from <= closure.period.from < @period.to)
-    and every state: State {
-      @losses.minutes_in_all(state) == timeline.count(state, @period.from, @period.to)
-    }
+    and @has_minutes_of(timeline)
 }
 
 pub spec fn Annual.is_of(self, rated: RatedYear, outcome: Outcome) -> Bool {
