@@ -91,14 +91,14 @@ pub proof fn stricter_never_closes_less(
   }
 }
 
-proof fn stricter_in_each_minute(strict: Rule, lenient: Rule, wind: Wind, minute: Int) {
+pub proof fn stricter_in_each_minute(strict: Rule, lenient: Rule, wind: Wind, minute: Int) {
   require strict.limits.is_at_most(lenient.limits) and strict.calm_minutes >= lenient.calm_minutes
 
   claim if lenient.closes(wind, minute) { strict.closes(wind, minute) }
   claim if strict.opens(wind, minute) { lenient.opens(wind, minute) }
 }
 
-spec fn is_no_more_open(a: Timeline, b: Timeline, minute: Int) -> Bool {
+pub spec fn is_no_more_open(a: Timeline, b: Timeline, minute: Int) -> Bool {
   (b.state_at(minute) != :closed or a.state_at(minute) == :closed)
     and (a.state_at(minute) != :open or b.state_at(minute) == :open)
 }
@@ -161,7 +161,7 @@ pub proof fn missing_wind_hides_no_longer_closure(
 // The rest are about what the comparison returns, which is what the command prints.
 
 // The outcome is under the name of this policy, which is one of the study's.
-spec fn is_named_for(outcome: Outcome, policy: Policy, study: Study) -> Bool {
+pub spec fn is_named_for(outcome: Outcome, policy: Policy, study: Study) -> Bool {
   outcome.crossing == :bridge(policy.name) and any own in study.policies { identical(own, policy) }
 }
 
@@ -300,7 +300,7 @@ pub proof fn stricter_never_looks_better(
   }
 }
 
-proof fn closed_for_no_less(a: Timeline, b: Timeline, from: Int, to: Int) {
+pub proof fn closed_for_no_less(a: Timeline, b: Timeline, from: Int, to: Int) {
   require every minute in from..to { is_no_more_open(a, b, minute) }
   claim a.count(:closed, from, to) >= b.count(:closed, from, to)
 }

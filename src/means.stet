@@ -84,10 +84,7 @@ pub fn Basis.years_among(self, all: [RatedYear]) -> List<RatedYear> {
 pub data Average { outcome: Outcome, basis: Basis, years: List<Annual>, mean: MeanYear? }
 
 pub spec fn Average.is_over(self, chosen: [RatedYear]) -> Bool {
-  @years.size == chosen.size
-    and every i, year in @years {
-      year.is_of(chosen[i], @outcome) and year.has_minutes_of(@outcome.timeline)
-    }
+  years.are_of(@years, chosen, @outcome)
     and if @mean is some(mean) {
       not @years.is_empty() and mean.has_means_of(@years) and mean.has_worst_of(@years)
     } else {

@@ -1,7 +1,9 @@
 // What the study group can rely on in the years and their mean. None of this is compiled.
+import ./closures { Rule }
+import ./laws { is_named_for, is_no_more_open }
 import ./means { Average }
 import ./period { Period }
-import ./study { Study }
+import ./study { Outcome, Policy, Study }
 import ./timeline { Closure, State, Timeline }
 import ./years { Annual, History, RatedYear }
 
@@ -100,4 +102,167 @@ proof fn same_periods(row: Average, chosen: [RatedYear], period: Period) {
     == any rated in chosen { rated.year.period == period }
 
   prove every i, rated in chosen { row.years[i].period == rated.year.period }
+}
+
+// The two outcomes are for one class, in studies that differ in nothing but their policies. The
+// first has no higher a limit, and no shorter a calm period.
+spec fn is_stricter(
+  study: Study,
+  strict: Policy,
+  outcome: Outcome,
+  other_study: Study,
+  lenient: Policy,
+  other: Outcome,
+) -> Bool {
+  identical(other_study, Study { ..study, policies: other_study.policies })
+    and is_named_for(outcome, strict, study)
+    and is_named_for(other, lenient, other_study)
+    and outcome.vehicle_class == other.vehicle_class
+    and strict.calm_minutes >= lenient.calm_minutes
+    and strict.limits.get(outcome.vehicle_class) is some(low)
+    and lenient.limits.get(outcome.vehicle_class) is some(high)
+    and low.is_at_most(high)
+}
+
+// Lowering a wind limit never reduces the closed time of any year, or changes a year's cover.
+pub proof fn stricter_closes_no_less_in_any_year(
+  study: Study,
+  strict: Policy,
+  history: History,
+  other_study: Study,
+  lenient: Policy,
+  other: History,
+) {
+  require years.compare(study) returns histories and histories.has(history)
+  require years.compare(other_study) returns others and others.has(other)
+  require is_stricter(study, strict, history.outcome, other_study, lenient, other.outcome)
+
+  claim are_closed_no_less(history.years, other.years)
+
+  stricter_timeline(study, strict, history.outcome, other_study, lenient, other.outcome)
+  cover_ignores_policies(study, other_study)
+  stricter_years(history, other, years.rate(study))
+}
+
+// Nor does it reduce the closed time of the mean year, on either basis.
+pub proof fn stricter_closes_no_less_in_the_mean(
+  study: Study,
+  strict: Policy,
+  row: Average,
+  other_study: Study,
+  lenient: Policy,
+  other: Average,
+) {
+  require means.compare(study) returns rows and rows.has(row)
+  require means.compare(other_study) returns others and others.has(other)
+  require is_stricter(study, strict, row.outcome, other_study, lenient, other.outcome)
+  require row.basis == other.basis
+
+  // These rule nothing out, since `means.compare` makes the same calls.
+  require study.compare() returns _ and other_study.compare() returns _
+  require years.rate(study) returns _ and years.rate(other_study) returns _
+
+  claim (row.mean is none) == (other.mean is none)
+  claim if row.mean is some(more) and other.mean is some(less) { more.closed >= less.closed }
+
+  stricter_timeline(study, strict, row.outcome, other_study, lenient, other.outcome)
+  cover_ignores_policies(study, other_study)
+  stricter_mean(row, other, row.basis.years_among(years.rate(study)))
+}
+
+spec fn are_closed_no_less(annuals: [Annual], others: [Annual]) -> Bool {
+  annuals.size == others.size and every i, year in annuals {
+    year.period == others[i].period
+      and year.cover == others[i].cover
+      and year.losses.minutes_in_all(:closed) >= others[i].losses.minutes_in_all(:closed)
+  }
+}
+
+spec fn is_never_more_open(a: Outcome, b: Outcome) -> Bool {
+  a.crossing != :ferry and b.crossing != :ferry and every minute in a.timeline.from..a.timeline.to {
+    is_no_more_open(a.timeline, b.timeline, minute)
+  }
+}
+
+spec fn lie_within(chosen: [RatedYear], from: Int, to: Int) -> Bool {
+  every rated in chosen {
+    from <= rated.year.period.from and rated.year.period.to <= to
+  }
+}
+
+proof fn stricter_timeline(
+  study: Study,
+  strict: Policy,
+  outcome: Outcome,
+  other_study: Study,
+  lenient: Policy,
+  other: Outcome,
+) {
+  require study.is_under(strict, outcome) and other_study.is_under(lenient, other)
+  require study.has_figures(outcome)
+  require is_stricter(study, strict, outcome, other_study, lenient, other)
+
+  claim is_never_more_open(outcome, other)
+  claim outcome.timeline.from == study.calendar.period.from
+    and outcome.timeline.to == study.calendar.period.to
+
+  if strict.limits.get(outcome.vehicle_class) is some(low)
+      and lenient.limits.get(outcome.vehicle_class) is some(high) {
+    prove every minute in outcome.timeline.from..outcome.timeline.to {
+      is_no_more_open(outcome.timeline, other.timeline, minute)
+    } by {
+      laws.stricter_in_each_minute(
+        Rule { limits: low, calm_minutes: strict.calm_minutes },
+        Rule { limits: high, calm_minutes: lenient.calm_minutes },
+        study.wind,
+        minute,
+      )
+    }
+  }
+}
+
+proof fn cover_ignores_policies(study: Study, other: Study) {
+  require identical(other, Study { ..study, policies: other.policies })
+  claim years.rate(study) == years.rate(other)
+  claim lie_within(years.rate(study), study.calendar.period.from, study.calendar.period.to)
+}
+
+proof fn stricter_years(a: History, b: History, chosen: [RatedYear]) {
+  require is_never_more_open(a.outcome, b.outcome)
+  require lie_within(chosen, a.outcome.timeline.from, a.outcome.timeline.to)
+  require years.are_of(a.years, chosen, a.outcome) and years.are_of(b.years, chosen, b.outcome)
+
+  claim are_closed_no_less(a.years, b.years)
+
+  prove every i, rated in chosen {
+    a.years[i].losses.minutes_in_all(:closed) >= b.years[i].losses.minutes_in_all(:closed)
+  } by {
+    laws.closed_for_no_less(
+      a.outcome.timeline, b.outcome.timeline, rated.year.period.from, rated.year.period.to,
+    )
+  }
+}
+
+proof fn stricter_mean(a: Average, b: Average, chosen: [RatedYear]) {
+  require is_never_more_open(a.outcome, b.outcome)
+  require lie_within(chosen, a.outcome.timeline.from, a.outcome.timeline.to)
+  require a.is_over(chosen) and b.is_over(chosen)
+
+  claim (a.mean is none) == (b.mean is none)
+  claim if a.mean is some(more) and b.mean is some(less) { more.closed >= less.closed }
+
+  stricter_years(
+    History { outcome: a.outcome, years: a.years },
+    History { outcome: b.outcome, years: b.years },
+    chosen,
+  )
+  sum_is_no_less(a.years, b.years)
+}
+
+proof fn sum_is_no_less(a: [Annual], b: [Annual]) {
+  require are_closed_no_less(a, b)
+  claim a.sum(year => year.losses.minutes_in_all(:closed))
+    >= b.sum(year => year.losses.minutes_in_all(:closed))
+
+  if a.size > 0 { sum_is_no_less(a[..a.size - 1], b[..b.size - 1]) }
 }

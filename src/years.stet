@@ -119,9 +119,15 @@ pub spec fn Annual.is_of(self, rated: RatedYear, outcome: Outcome) -> Bool {
   @name == rated.year.name and @period == rated.year.period and @days_hit == days_hit and has_cover
 }
 
+pub spec fn are_of(annuals: [Annual], years: [RatedYear], outcome: Outcome) -> Bool {
+  annuals.size == years.size and every i, annual in annuals {
+    annual.is_of(years[i], outcome) and annual.has_minutes_of(outcome.timeline)
+  }
+}
+
 // Measures one of the study's outcomes in each of these years.
 pub fn measure(study: Study, outcome: Outcome, years: [RatedYear]) -> List<Annual> {
-  claim result.size == years.size and every i, annual in result { annual.is_of(years[i], outcome) }
+  claim are_of(result, years, outcome)
   claim every annual in result {
     annual.has_counts_of(outcome.timeline, outcome.timeline.closures())
   }
