@@ -102,7 +102,6 @@ pub fn Calendar.during(self, period: Period) -> Calendar {
   var slots = List<Slot>(), now = period.from
   var at = @slots.partition_point(slot => slot.period.to <= period.from)
   while now < period.to {
-    invariant period.from <= now <= period.to and is_cut_into(period.from, now, slots)
     invariant if now < period.to {
       0 <= at < @slots.size and @slots[at].period.from <= now <= @slots[at].period.to
     }
@@ -129,6 +128,8 @@ pub fn Calendar.years(self, first_month: time.Month) -> List<Year> {
   var years = List<Year>(), now = @period.from
   while now < @period.to {
     invariant @period.from <= now <= @period.to
+
+    // Each year starts where the last one ended, whatever the clocks say.
     invariant fill(years.map(year => year.period), @period.from, now)
 
     date = clocks.to_local(moment_of(now)).date

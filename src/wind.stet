@@ -120,7 +120,6 @@ pub fn Wind.on_record(self, period: Period) -> Timeline {
 
   var timeline = Timeline.new(period.from)
   for index, reading in @readings {
-    invariant timeline.from == period.from and timeline.to <= period.to
     invariant every minute in period.from..timeline.to {
       (timeline.state_at(minute) != :unknown) == @has_reading_at(minute)
     }

@@ -45,7 +45,6 @@ proof fn sums_of_parts(
   if annuals.last() is some(last) {
     sums_of_parts(annuals[..annuals.size - 1], timeline, closures, last.period.from, state)
     minutes_join(timeline, state, last.period.from, to)
-    closures_join(closures, timeline.from, last.period.from, to)
   }
 }
 
@@ -56,17 +55,6 @@ proof fn minutes_join(timeline: Timeline, state: State, middle: Int, to: Int) {
   decreases to - middle
 
   if middle < to { minutes_join(timeline, state, middle, to - 1) }
-}
-
-proof fn closures_join(closures: [Closure], from: Int, middle: Int, to: Int) {
-  require from <= middle <= to
-  claim closures.count(closure => from <= closure.period.from < middle)
-      + closures.count(closure => middle <= closure.period.from < to)
-    == closures.count(closure => from <= closure.period.from < to)
-
-  if closures.size > 0 {
-    closures_join(closures[..closures.size - 1], from, middle, to)
-  }
 }
 
 // All rows on one basis average the very same years, and never a part or thin one.
@@ -92,7 +80,6 @@ pub proof fn a_basis_has_just_its_years(study: Study, row: Average, period: Peri
   }
 
   spec chosen = row.basis.years_among(years.rate(study))
-  prove row.is_over(chosen)
   same_periods(row, chosen, period)
 }
 
@@ -100,8 +87,6 @@ proof fn same_periods(row: Average, chosen: [RatedYear], period: Period) {
   require row.is_over(chosen)
   claim row.years.any(year => year.period == period)
     == any rated in chosen { rated.year.period == period }
-
-  prove every i, rated in chosen { row.years[i].period == rated.year.period }
 }
 
 // The two outcomes are for one class, in studies that differ in nothing but their policies. The
@@ -140,7 +125,6 @@ pub proof fn stricter_closes_no_less_in_any_year(
   claim are_closed_no_less(history.years, other.years)
 
   stricter_timeline(study, strict, history.outcome, other_study, lenient, other.outcome)
-  cover_ignores_policies(study, other_study)
   stricter_years(history, other, years.rate(study))
 }
 

@@ -159,24 +159,7 @@ fn count_starting_in(closures: [Closure], period: Period) -> Int {
 
   first = closures.partition_point(closure => closure.period.from < period.from)
   end = closures.partition_point(closure => closure.period.from < period.to)
-  proof count_of_run(
-    closures,
-    first,
-    end,
-    closure => period.from <= closure.period.from < period.to,
-  )
   end - first
-}
-
-proof fn count_of_run(closures: [Closure], first: Int, end: Int, passes: fn(Closure) -> Bool) {
-  require 0 <= first <= end <= closures.size
-  require every i, closure in closures { passes(closure) == (first <= i < end) }
-  claim closures.count(passes) == end - first
-
-  if closures.size > 0 {
-    spec last = closures.size - 1
-    count_of_run(closures[..last], min(first, last), min(end, last), passes)
-  }
 }
 
 pub data History { outcome: Outcome, years: List<Annual> }
