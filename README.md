@@ -3,7 +3,7 @@
 A library and a command that apply proposed wind closure rules to years of weather records. They
 count the lost crossing hours by vehicle class, season and rush hour, and compare policies with each
 other and with the existing ferry. Fifty years of ten-minute records under ten policies take about a
-second and 270 MB.
+second and 270 MB, or two seconds for the years or their mean.
 
 ## Running it
 example/ has a made-up week with one storm.
@@ -28,6 +28,7 @@ each turns a whole calm period of open time unknown, but hardly any closed time.
 
 **A ferry log that's shorter than the study isn't scaled.** The ferry's hours and vehicles delayed,
 and *with ferry*, then cover less time than the bridge's figures, so the ferry looks better than it was.
+For a fair comparison, use the `shared` rows of [`--report mean`](#the-mean-year).
 
 The *longest* is the longest closure on record. It *may be longer* if it borders on unknown time or on
 an end of the study, or if any stretch of the study with no open minute is longer, even a wholly
@@ -37,6 +38,56 @@ unknown one. In the list of closures, the mark only says what that one closure b
 and `--csv` prints any report as CSV, with times in minutes. The exit code is 1 for a mistake in a
 file, 2 for a wrong command line or a file that can't be read, and 3 if output was lost. A pipe
 that's closed early, as by `head`, ends it quietly with 141.
+
+### Each year
+`--report years` has a row for each class, crossing and year that the study touches. In this made-up
+study, the ferry's log starts in July 2022.
+
+```
+class  crossing    year  cover     open  closed  unknown  percent closed  vehicles delayed  in rush  closures  days hit
+car    bridge (a)  2021  good   8748:00   12:00     0:00            0.14               720     2:00         2         2
+car    bridge (a)  2022  good   8753:00    7:00     0:00            0.08               330     0:00         1         2
+car    bridge (a)  2023  good   8758:00    2:00     0:00            0.02               120     2:00         1         1
+car    ferry       2021  thin      0:00    0:00  8760:00               -                 0     0:00         0         0
+car    ferry       2022  thin   4417:00    0:00  4343:00            0.00                 0     0:00         0         0
+car    ferry       2023  good   8752:00    8:00     0:00            0.09               420     2:00         2         3
+```
+
+A year starts at midnight, Norwegian time, on the first day of the plan's `year_first_month`. Set that
+to 7 to keep each winter whole, in a year that's named like `2023/2024`.
+
+The familiar figures are for the study's minutes in that year. Wind records and calm periods run on
+into the next year. A closure's minutes go to the years that they fall in, but it's counted among
+*closures* once, in the year of its first minute in the study. *Days hit* are the Norwegian calendar
+days with at least one closed minute.
+
+*Cover* says whether a year can be trusted:
+- `part` if any day of it is outside the study.
+- Otherwise `thin` if any season has less than `min_recorded_percent` of its minutes on record. A
+  season is its months within that year, so 2023's winter is January, February and December 2023.
+- Otherwise `good`.
+
+For the bridge, a minute is on record when a wind record with a speed stands in it, with or without a
+direction. So a good year can still have much *unknown* time. For the ferry, a minute is on record
+within the ferry's period.
+
+### The mean year
+`--report mean` averages the good years. This is the same study:
+
+```
+class  crossing    basis   years  closed  unknown  vehicles delayed  in rush  closures  days hit  worst year  worst closed
+car    bridge (a)  wind        3    7:00     0:00               390     1:20      1.33      1.67  2021               12:00
+car    bridge (a)  shared      1    2:00     0:00               120     2:00      1.00      1.00  2023                2:00
+car    ferry       shared      1    8:00     0:00               420     2:00      2.00      3.00  2023                8:00
+```
+
+The basis `wind` is the bridge's good years. With a ferry log, `shared` is the years that are good for
+both, so compare the ferry with the bridge's `shared` rows. *Years* is how many there are. If there
+are none, the rest of the row is blank.
+
+Each mean is an exact sum, divided by that number and rounded once, a half up. Nothing is scaled up
+for unknown time, so look at that column too. The *worst year* is the one with the most closed time,
+or the earliest of those, and *worst closed* is that time.
 
 ## The inputs
 **The plan** is JSON, as in [example/plan.json](example/plan.json).
@@ -48,6 +99,8 @@ that's closed early, as by `head`, ends it quietly with 141.
 | `rush_hours` | The rush hours of a workday, where 7 is 07:00 to 08:00 |
 | `extra_holidays` | Optional dates with holiday traffic, besides weekends and Norway's public holidays |
 | `ferry_period` | Optional days that the ferry's log covers, if they aren't the study's. Nothing outside them counts |
+| `year_first_month` | Optional month in which a year starts, as a whole number from 1 to 12. The default is 1 |
+| `min_recorded_percent` | Optional share of each season that a good year has on record, as a whole number from 1 to 100. The default is 90 |
 | `policies` | Each has a `name`, the `calm_minutes` needed before reopening, and limits for all `classes` |
 
 A class has a `limit` in m/s, and may have `sectors` whose own limits replace it. A sector runs
@@ -68,8 +121,8 @@ Times need an offset, as in `2024-01-31T07:10Z` or `2024-01-31T08:10+01:00`.
 A speed of 99 m/s or more is refused, since loggers write 99 or 99.9 for a missing one.
 
 ## The library
-Only src/main.stet reads or prints. Build a `Study` and call `compare` (src/study.stet), or use the
-steps by themselves, from a file in src/:
+Only src/main.stet reads or prints. Build a `Study` and call `compare` (src/study.stet), or pass it
+to `years.compare` or `means.compare`. You can also use the steps by themselves, from a file in src/:
 
 ```stet
 import ./closures { Rule }
@@ -88,7 +141,8 @@ test "ten minutes of westerly gale close the bridge for forty" {
 
 ## What's proved
 The proofs start from the plan, records, traffic and cancellations as they were read, and end at the
-outcomes that `compare` returns. They're in src/laws.stet and in the claims beside the code.
+outcomes, years and means that the library returns. They're in src/laws.stet, src/year_laws.stet and
+the claims beside the code.
 
 **The spec's three rules** hold of those outcomes, for any records, limits and calm period:
 - The bridge never reopens until the full calm period has passed. A minute is open exactly when it
@@ -128,18 +182,33 @@ outcomes that `compare` returns. They're in src/laws.stet and in the claims besi
   with no open minute is longer.
 - The time with the ferry is the number of minutes in which both were closed.
 
+**The years and their mean:**
+- The years' open, closed and unknown minutes, and their closures, add up exactly to the comparison's.
+  Each year has just the minutes that fall in it, and the closures that start in it.
+- All rows on one basis average the very same years, and never a part or thin one. Those are all of
+  the bridge's good years, or for `shared` all that are good for the ferry too.
+- Lowering a wind limit never reduces the closed time of any year or of the mean year, and never
+  changes a year's cover. Nor does a longer calm period.
+- Cover and days hit follow the rules above, given the days and seasons that the calendar lists for a
+  year, and whether it calls the year whole.
+- Each mean is the exact sum of its years' figures, divided and rounded once. The worst year is the
+  first of those with the most closed time.
+
 ## What's only tested
 - Reading the files, and main's passing them and `record_minutes` on to the library.
 - When the study's days start and end, and which clock hour, season, kind of day and rush hour each
   minute has. That includes the plan's `rush_hours` and `extra_holidays`. Of the calendar, it's only
-  proved that its hours cover the study with no gap or overlap.
+  proved that its hours and its years each cover the study with no gap or overlap.
+- When a year starts, its name, its days and whether it's whole.
+- A single year's vehicles delayed and time in rush, and that the mean has every row, in order.
 - The order of the outcomes, and which record or class a refusal names.
-- The printed reports, including *percent closed* and *in rush*, which are worked out there.
+- The printed reports, including *percent closed*, and adding up the seasons for *in rush*.
 
-All three reports are compared with a minute-by-minute model (src/model.tests), by running the
-command on generated two-day studies. Closures, readings, delays and the ferry have such models of
-their own. A test checks the table above against example/, and test/run.sh puts fifty years of
-records through the built program.
+The comparison, the seasons and the closures are compared with a minute-by-minute model
+(src/model.tests), by running the command on generated two-day studies. The years and their mean are
+compared with an hourly one (src/year_model.tests), on studies of up to four years. Closures,
+readings, delays and the ferry have models of their own. Tests check the three tables above, and
+test/run.sh puts fifty years of records through the built program.
 
 ## What's checked at run time
 The ranges of speeds, limits, directions, traffic and dates are checked as they're read. A caller of
@@ -147,5 +216,6 @@ the library that puts 99 m/s in a `Record` gets a panic, and can ask `RecordedSp
 
 From the records to a crossing's timeline and its tallies, it's proved that no sum overflows and no
 index is out of range, for any values that the types accept. Elsewhere (the readers, the calendar,
-the losses and the reports) those are checked where they aren't proved, and so is each `require`,
-such as that a tally stays inside its timeline. The proofs don't rule out a panic from those checks.
+the losses, the years, the means and the reports) those are checked where they aren't proved, and so
+is each `require`, such as that a tally stays inside its timeline. The proofs don't rule out a panic
+from those checks.

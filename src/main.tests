@@ -582,3 +582,12 @@ test "the years and their mean agree with a model that counts single hours" (cas
     expect rows("--ferry ferry --report mean") == expected.mean
   })
 }
+
+test "README.md shows the years and the mean of the four storms" with scenarios {
+  report = each("years", "mean")
+  with_tool(() => {
+    write_years(storms_text, plain_policy, late_ferry)
+    result = run_command("plan wind traffic --ferry ferry --report {report}")
+    expect result.exit_code == 0 and readme.contains("```\n{result.stdout}```\n")
+  })
+}
