@@ -1,14 +1,24 @@
 # Notes
 
 ## Open questions
-None.
+The ticket for `short_gap_minutes` opens the bridge at the calm record that ends a short gap, "with no
+calm period to wait out". Are these three exceptions what the study group wants?
+- **A gale just before the gap.** Rule 1 wins, so the gale's calm period runs to its end. If a gale
+  ends at 07:00 and the 07:10 record is lost, a calm period of 120 minutes ends at 09:00, and not at
+  07:20. The gap counts towards it.
+- **Other unknown wind just before the gap.** The wait after a longer gap, after a record that its
+  missing direction leaves undecided, or at the start of the records runs to its end too. The ticket
+  leaves those as they were, and otherwise losing a record would open the bridge sooner.
+- **The comparison's *may be longer*.** Rule 8 wins, so it still allows for a gale in a short gap,
+  with the calm period after it. It can say yes of a closure that the list of closures marks no.
 
 ## Rules that must always hold
-1. The bridge never reopens until the full calm period has passed.
+1. The bridge never reopens until the full calm period has passed. A short gap counts towards that
+   period, but never cuts it short.
 2. Open, closed and unknown minutes add up exactly to the study period for each vehicle class.
 3. Lowering a wind limit never reduces the closed time.
 4. The bridge is closed whenever the wind is at the limit, and never without such a wind.
-5. Missing weather is never counted as an open bridge.
+5. Missing weather is never counted as an open bridge, even in a short gap.
 6. Cutting by season and rush hour loses no closed minute and counts none twice.
 7. A recorded speed of 99 m/s or more never closes the bridge.
 8. When the comparison says that the longest closure can't be longer, nothing that happened in the
@@ -18,19 +28,28 @@ None.
     comparison's.
 11. All rows on one basis average the very same years, and never a part or thin one.
 12. Lowering a wind limit never reduces the closed time of any year, or of the mean year.
+13. With `short_gap_minutes` at 0, or without it, no gap is short.
+14. Raising `short_gap_minutes` never adds unknown time.
+15. `short_gap_minutes` never changes a year's cover.
 
 ## Other rules
 - Wind exactly at the limit closes the bridge.
 - Around a gap in the records, a minute is closed or open only if it would be so whatever the wind did
   in the gap. Otherwise it's unknown. So a calm period that's running stays closed into a gap, and
-  after a gap the bridge is unknown until a full calm period is on record.
+  after a gap the bridge is unknown until a full calm period is on record. The one exception is that
+  a short gap starts no wait of its own.
+- A short gap is an unbroken run of minutes in which no record with a speed stands, that lies between
+  two records with a speed, and that lasts at most `short_gap_minutes`. It's measured whole, even
+  outside the study. Its own minutes are closed or unknown, as in any gap.
+- So a minute is open when it has a calm record, and each minute of the calm period before it has one
+  too or is in a short gap.
 - A record has one speed, either mean wind or gusts, whichever the limits are set for.
 - A wind record applies from its time onward, as it would for an operator who has just received it.
 - Records may be in any order or repeated, but two that disagree about one minute are refused.
 - Records from before the study decide how it starts. Without them, its first calm period is unknown
   unless the wind closes the bridge.
 - A record with no direction closes the bridge if it reaches every direction's limit, is calm if it's
-  below them all, and is otherwise a gap. A record with no speed is a gap.
+  below them all, and is otherwise a gap, but never a short one. A record with no speed is a gap.
 - A recorded speed that's negative or 99 m/s or more is refused, and so is a direction outside 0 to
   360, since those are loggers' codes for missing data. 360 degrees is north.
 - A sector's edges are whole degrees, and one such as 22.5 is refused.
