@@ -10,7 +10,10 @@ import ./wind { Reading, Wind }
 // How long the wind has to stay below the limit before the bridge reopens.
 pub type CalmMinutes = Minutes
 
-pub data Rule { limits: Limits, calm_minutes: CalmMinutes }
+// The longest gap in the records that doesn't start the calm period again.
+pub type ShortGapMinutes = Int where 0 <= it <= 180
+
+pub data Rule { limits: Limits, calm_minutes: CalmMinutes, short_gap_minutes: ShortGapMinutes = 0 }
 
 // The wind is at the limit in this minute, or was so less than a calm period ago.
 pub spec fn Rule.closes(self, wind: Wind, minute: Int) -> Bool {
@@ -26,9 +29,15 @@ pub spec fn Rule.sees_calm(self, wind: Wind, minute: Int) -> Bool {
   }
 }
 
-// This minute and the whole calm period before it are on record as calm.
+// The minute counts towards a calm period.
+pub spec fn Rule.takes_for_calm(self, wind: Wind, minute: Int) -> Bool {
+  @sees_calm(wind, minute) or wind.has_short_gap_at(minute, @short_gap_minutes)
+}
+
+// This minute is on record as calm, and so is the whole calm period before it, but for short gaps.
 pub spec fn Rule.opens(self, wind: Wind, minute: Int) -> Bool {
-  every earlier in minute - @calm_minutes..minute + 1 { @sees_calm(wind, earlier) }
+  @sees_calm(wind, minute)
+    and every earlier in minute - @calm_minutes..minute + 1 { @takes_for_calm(wind, earlier) }
 }
 
 pub spec fn Rule.agrees(self, wind: Wind, minute: Int, state: State) -> Bool {
@@ -43,7 +52,8 @@ pub fn Rule.apply(self, wind: Wind, period: Period) -> Timeline {
 
   var timeline = Timeline.new(period.from)
 
-  // The latest unbroken run of calm readings.
+  // The run of calm readings and short gaps that ends where the latest reading does. It may be
+  // empty.
   var calm_from = wind.readings.first()?.from else period.from
   var calm_to = calm_from
 
@@ -60,25 +70,25 @@ pub fn Rule.apply(self, wind: Wind, period: Period) -> Timeline {
       }
     }
 
-    invariant every i in 0..index {
-      if @limits.is_calm(wind.readings[i]) { wind.readings[i].to <= calm_to }
-    }
-
-    invariant every i in index..wind.readings.size { calm_to <= wind.readings[i].from }
-    invariant calm_from <= calm_to and not @sees_calm(wind, calm_from - 1)
-    invariant every minute in calm_from..calm_to { @sees_calm(wind, minute) }
+    invariant index == 0 or calm_to == wind.readings[index - 1].to
+    invariant index > 0 or calm_to == (wind.readings.first()?.from else period.from)
+    invariant calm_from <= calm_to and not @takes_for_calm(wind, calm_from - 1)
+    invariant every minute in calm_from..calm_to { @takes_for_calm(wind, minute) }
     invariant every minute in timeline.to..min(calm_to, period.to) { not @opens(wind, minute) }
 
+    if reading.from - calm_to > @short_gap_minutes { calm_from = reading.from }
+    calm_to = reading.to
     match @limits.judge(reading) {
-      :windy => settle(edit timeline, period, reading.from, reading.to + @calm_minutes, :closed)
-      :calm => {
-        if reading.from != calm_to { calm_from = reading.from }
-        calm_to = reading.to
-        if calm_from + @calm_minutes < calm_to {
-          settle(edit timeline, period, calm_from + @calm_minutes, calm_to, :open)
-        }
+      :windy => {
+        calm_from = calm_to
+        settle(edit timeline, period, reading.from, reading.to + @calm_minutes, :closed)
       }
-      :unclear => {}
+      :calm => {
+        // A short gap counts towards the calm period, but its own minutes are never open.
+        open_from = max(calm_from + @calm_minutes, reading.from)
+        if open_from < calm_to { settle(edit timeline, period, open_from, calm_to, :open) }
+      }
+      :unclear => calm_from = calm_to
     }
   }
 

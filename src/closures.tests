@@ -20,21 +20,31 @@ fn Weather.record(self, at: Minute) -> Record {
   }
 }
 
-fn states(minutes: [Weather], calm_minutes: CalmMinutes, period: Period) -> List<State> {
+fn states(
+  minutes: [Weather],
+  calm_minutes: CalmMinutes,
+  period: Period,
+  short_gap_minutes: ShortGapMinutes = 0,
+) -> List<State> {
   records = List<Record>.filled_by(minutes.size, at => minutes[at].record(at))
   limits = Limits.new(25, [Sector { from: 225, to: 315, limit: 20 }])
-  timeline = Rule { limits, calm_minutes }.apply(Wind.new(records, 1), period)
+  timeline = Rule { limits, calm_minutes, short_gap_minutes }.apply(Wind.new(records, 1), period)
   timeline.spans.flat_map(span => List.filled(span.to - span.from, span.state))
 }
 
 // Takes a letter for each minute's weather, and returns the first letter of each minute's state.
-fn draw(letters: Str, calm_minutes: CalmMinutes, from: Minute = 0) -> Text {
+fn draw(
+  letters: Str,
+  calm_minutes: CalmMinutes,
+  from: Minute = 0,
+  short_gap: ShortGapMinutes = 0,
+) -> Text {
   minutes = letters.char_list().map(letter => {
     Weather.all.first_where(each => each.letter == letter) else panic("no such weather")
   })
 
   period = Period { from, to: minutes.size }
-  states(minutes, calm_minutes, period).map(state => state.name.first_bytes(1)).join("")
+  states(minutes, calm_minutes, period, short_gap).map(state => state.name.first_bytes(1)).join("")
 }
 
 test "the bridge reopens when the calm period has passed, and not a minute sooner" {
@@ -63,6 +73,39 @@ test "weather from before the study decides how it starts" {
 
 test "with no records, nothing is known" {
   expect states([], 0, Period { from: 0, to: 2 }) == [:unknown, :unknown]
+}
+
+test "a short gap costs its own minutes, and a longer one a calm period too" {
+  expect draw("....??....", 3, short_gap: 2) == "uuuouuoooo"
+  expect draw("....???....", 3, short_gap: 2) == "uuuouuuuuuo"
+  expect draw("....?.?.?.", 3, short_gap: 1) == "uuuouououo"
+}
+
+test "a short gap counts towards the calm period after a gale, and never cuts it short" {
+  expect draw("G?.....", 4, short_gap: 2) == "cccccoo"
+  expect draw("G.?.?..", 4, short_gap: 2) == "cccccoo"
+  expect draw("G...??.", 4, short_gap: 2) == "cccccuo"
+}
+
+test "a short gap doesn't end the wait after other unknown wind" {
+  expect draw(".?....", 4, short_gap: 1) == "uuuuoo"
+  expect draw(".....??.?....", 4, short_gap: 1) == "uuuuouuuuuuoo"
+  expect draw(".....~?.....", 4, short_gap: 1) == "uuuuouuuuuoo"
+}
+
+test "a short gap opens nothing unless a calm record ends it" {
+  expect draw("...?G...", 2, short_gap: 5) == "uuouccco"
+  expect draw("...?~...", 2, short_gap: 5) == "uuouuuuo"
+}
+
+test "neither the time before the first speed nor a missing direction is a short gap" {
+  expect draw("?...", 2, short_gap: 5) == "uuuo"
+  expect draw("...~...", 2, short_gap: 5) == "uuouuuo"
+}
+
+test "a gap is measured whole, though it starts before the study" {
+  expect draw("...??...", 2, from: 4, short_gap: 2) == "uooo"
+  expect draw("...???...", 2, from: 5, short_gap: 2) == "uuuo"
 }
 
 // An operator who sees every minute's wind, and keeps a countdown.
@@ -98,6 +141,27 @@ test "a minute is known just when the best and the worst weather in the gaps agr
   }
 }
 
+test "short gaps open just the minutes on record that calm in them would have opened" (
+  recorded: List<Weather>,
+  calm_minutes: ShortCalm,
+  short_gap: Offset,
+) {
+  minutes = [Weather.missing] + recorded + [Weather.missing]
+  runs = minutes.chunks_by(each => each == :missing)
+  var filled = List<Weather>()
+  for index, run in runs {
+    is_short = run[0] == :missing and run.size <= short_gap and 0 < index < runs.size - 1
+    if is_short { filled.grow_by(run.size, :light) } else { filled.extend(run) }
+  }
+
+  period = Period { from: 0, to: minutes.size }
+  before = states(minutes, calm_minutes, period)
+  if_calm = states(filled, calm_minutes, period)
+  for minute, state in states(minutes, calm_minutes, period, short_gap) {
+    expect state == if minutes[minute] == :missing { before[minute] } else { if_calm[minute] }
+  }
+}
+
 test "a calm period may last forever, and no longer" {
   expect draw("..G..", forever) == "uuccc"
   expect CalmMinutes.of(each(forever + 1, Int.max_value())) is none
@@ -107,11 +171,12 @@ test "any times that the types accept give a timeline that fills its period" (
   rows: Map<Minute, Weather>,
   record_minutes: wind.RecordMinutes,
   calm_minutes: CalmMinutes,
+  short_gap_minutes: ShortGapMinutes,
   ends: (Minute, Minute),
 ) {
   records = rows.map((at, weather) => weather.record(at))
   period = Period { from: min(ends.0, ends.1), to: max(ends.0, ends.1) }
-  rule = Rule { limits: Limits.new(20), calm_minutes }
+  rule = Rule { limits: Limits.new(20), calm_minutes, short_gap_minutes }
   tally = rule.apply(Wind.new(records, record_minutes), period).tally(period)
   expect tally.open + tally.closed + tally.unknown == period.minutes()
 }

@@ -111,6 +111,14 @@ pub spec fn Wind.has_reading_at(self, minute: Int) -> Bool {
   any reading in @readings { reading.from <= minute < reading.to }
 }
 
+// The minute is in a gap between two readings, and the whole gap lasts at most `longest` minutes.
+pub spec fn Wind.has_short_gap_at(self, minute: Int, longest: Int) -> Bool {
+  any i in 1..@readings.size {
+    @readings[i - 1].to <= minute < @readings[i].from
+      and @readings[i].from - @readings[i - 1].to <= longest
+  }
+}
+
 // Returns a timeline that's open in each minute that has a reading, and unknown in the others.
 pub fn Wind.on_record(self, period: Period) -> Timeline {
   claim result.from == period.from and result.to == period.to
