@@ -96,6 +96,18 @@ pub fn Rule.apply(self, wind: Wind, period: Period) -> Timeline {
   timeline
 }
 
+// Whether missing wind could have made a longer closure than the longest in `bridge`, which is what
+// `apply` returned. It's none if there's no closure.
+pub fn Rule.may_hide_longer(self, wind: Wind, bridge: Timeline) -> Bool? {
+  longest = try bridge.longest_closure()
+  if @short_gap_minutes == 0 { return bridge.may_have_longer_than(longest) }
+
+  // A gale in a short gap would have closed the bridge for a calm period that `bridge` shows as
+  // open.
+  period = Period { from: bridge.from, to: bridge.to }
+  Rule { ..self, short_gap_minutes: 0 }.apply(wind, period).may_have_longer_than(longest)
+}
+
 fn settle(edit timeline: Timeline, period: Period, from: Int, to: Int, state: State) {
   timeline.extend(from.clamp(period.from, period.to), :unknown)
   timeline.extend(to.clamp(period.from, period.to), state)

@@ -18,13 +18,12 @@ pub fn comparison(outcomes: [Outcome]) -> Grid {
   ]
   rows = outcomes.map(outcome => {
     longest = outcome.timeline.longest_closure()
-    may_be_longer = longest.map(closure => outcome.timeline.may_have_longer_than(closure))
     cells: List<Cell> = [
       :time(outcome.losses.closed_in_rush()),
       if outcome.closed_with_ferry is some(minutes) { :time(minutes) } else { :blank },
       :number("{outcome.timeline.closures().size}"),
       if longest is some(closure) { :time(closure.period.minutes()) } else { :blank },
-      if may_be_longer is some(is_so) { yes_or_no(is_so) } else { :blank },
+      if outcome.may_hide_longer is some(is_so) { yes_or_no(is_so) } else { :blank },
     ]
     name_cells(outcome) + loss_cells(outcome.losses.total()) + cells
   })

@@ -1,7 +1,7 @@
 // The library's front door: compares closure policies with each other and with the ferry.
 import time
 import ./calendar { Calendar }
-import ./closures { CalmMinutes, Rule }
+import ./closures { CalmMinutes, Rule, ShortGapMinutes }
 import ./ferry { FerryLog }
 import ./limits { Limits }
 import ./losses { Losses }
@@ -25,6 +25,7 @@ pub data Study {
   ferry: FerryLog? = none,
   year_first_month: time.Month = 1,
   min_recorded_percent: RecordedPercent = default_recorded_percent,
+  short_gap_minutes: ShortGapMinutes = 0,
 }
 
 pub type Crossing = bridge(policy: Text) | ferry
@@ -46,6 +47,8 @@ pub data Outcome {
   losses: Losses,
   // The closed minutes in which the ferry was cancelled too. It's none if the study has no ferry.
   closed_with_ferry: Int?,
+  // Whether unknown time could hide a longer closure than the longest. It's none with no closure.
+  may_hide_longer: Bool?,
 }
 
 // A policy has another's name, or doesn't name the same vehicle classes as the traffic.
@@ -120,12 +123,21 @@ pub fn Study.compare(self) -> List<Outcome> {
       }
 
       limits = policy.limits.get(class) else fail Mismatch.no_limits(policy.name, class)
-      bridge = Rule { limits, calm_minutes: policy.calm_minutes }.apply(@wind, @calendar.period)
-      outcomes.push(@measure(:bridge(policy.name), class, traffic, bridge, ferry))
+      rule = Rule {
+        limits,
+        calm_minutes: policy.calm_minutes,
+        short_gap_minutes: @short_gap_minutes,
+      }
+
+      bridge = rule.apply(@wind, @calendar.period)
+      may_hide_longer = rule.may_hide_longer(@wind, bridge)
+      outcomes.push(@measure(:bridge(policy.name), class, traffic, bridge, may_hide_longer, ferry))
     }
 
     if ferry is some(timeline) {
-      outcomes.push(@measure(:ferry, class, traffic, timeline, ferry))
+      may_hide_longer =
+        timeline.longest_closure().map(longest => timeline.may_have_longer_than(longest))
+      outcomes.push(@measure(:ferry, class, traffic, timeline, may_hide_longer, ferry))
     }
   }
 
@@ -153,11 +165,15 @@ pub spec fn Study.has_every_crossing(self, outcomes: [Outcome], class: Str) -> B
   has_bridges and (has_ferry or @ferry is none)
 }
 
-// Each minute follows from the wind, the policy's calm period and its limits for the outcome's
-// class.
+pub spec fn Study.rule_for(self, policy: Policy, limits: Limits) -> Rule {
+  Rule { limits, calm_minutes: policy.calm_minutes, short_gap_minutes: @short_gap_minutes }
+}
+
+// Each minute follows from the wind, the study's short gaps, the policy's calm period and its
+// limits for the outcome's class.
 pub spec fn Study.is_under(self, policy: Policy, outcome: Outcome) -> Bool {
   limits = policy.limits.get(outcome.vehicle_class) else return false
-  rule = Rule { limits, calm_minutes: policy.calm_minutes }
+  rule = @rule_for(policy, limits)
   outcome.crossing == :bridge(policy.name)
     and every minute in @calendar.period.from..@calendar.period.to {
       rule.agrees(@wind, minute, outcome.timeline.state_at(minute))
@@ -203,6 +219,7 @@ fn Study.measure(
   vehicle_class: Str,
   traffic: Traffic,
   take timeline: Timeline,
+  may_hide_longer: Bool?,
   ferry: Timeline?,
 ) -> Outcome {
   proved require timeline.from == @calendar.period.from and timeline.to == @calendar.period.to
@@ -222,5 +239,5 @@ fn Study.measure(
   proof timeline.counts_fill(timeline.from, timeline.to)
   losses = Losses.new(timeline, @calendar, traffic)
   closed_with_ferry = ferry.map(other => timeline.closed_with(other))
-  Outcome { crossing, vehicle_class, timeline, losses, closed_with_ferry }
+  Outcome { crossing, vehicle_class, timeline, losses, closed_with_ferry, may_hide_longer }
 }

@@ -3,7 +3,7 @@ import ./calendar { Days }
 import ./period { Period }
 import ./timeline { Tally }
 import ./traffic { Flow }
-import ./wind { Record, Speed }
+import ./wind { Record, RecordedSpeed, Speed }
 
 fn steady(flow: Flow) -> Traffic { Traffic { workday: [flow; 24], holiday: [flow; 24] } }
 
@@ -74,6 +74,35 @@ test "two policies with one name are refused, since their outcomes couldn't be t
   expect complaint == "two policies have the name 'p'"
 }
 
+// A gale stands from 10:00 to 11:00, and the records are lost for these minutes of the day.
+fn day_with_gap(from: Int, to: Int) -> Study {
+  study = windy_day([policy("p", 120, [("car", 20), ("truck", 30)])])
+  rows: List<(Int, RecordedSpeed?)> = [(-200, 8), (600, 22), (660, 8), (from, none), (to, 8)]
+  records = rows.map(((at, speed)) => {
+    Record { at: study.calendar.period.from + at, speed, direction: 270 }
+  })
+
+  Study { ..study, wind: Wind.new(records, 2000), short_gap_minutes: 90 }
+}
+
+test "a study's short gaps apply to each class, and not to the ferry" {
+  expect day_with_gap(900, 910).compare().map(outcome => outcome.losses.total().minutes) == [
+    Tally { open: 1250, closed: 180, unknown: 10 },
+    Tally { open: 1200, closed: 240 },
+    Tally { open: 1430, unknown: 10 },
+    Tally { open: 1200, closed: 240 },
+  ]
+}
+
+test "the longest closure isn't certain if a gale in a short gap would have made a longer one" {
+  // The closure lasts 180 minutes. A gale in the gap would have closed the gap and 120 more.
+  (from, to, may_hide_longer) = each((900, 960, false), (900, 961, true), (670, 680, true))
+  outcomes = day_with_gap(from, to).compare()
+  expect outcomes[0].timeline.closures().map(each => (each.period.minutes(), each.may_be_longer))
+    == [(180, false)]
+  expect outcomes.map(outcome => outcome.may_hide_longer) == [may_hide_longer, false, none, false]
+}
+
 type Breeze = Int where 18 <= it <= 22
 type Hour = Int where 0 <= it < 24
 
@@ -84,6 +113,7 @@ test "a lower limit never looks better in the comparison" (
   a: Breeze,
   b: Breeze,
   calm_minutes: u8,
+  short_gap_minutes: ShortGapMinutes,
 ) {
   var study = windy_day([
     policy("low", calm_minutes, [("car", speed_of(min(a, b))), ("truck", 20)]),
@@ -96,6 +126,7 @@ test "a lower limit never looks better in the comparison" (
   })
 
   study.wind = Wind.new(records, 60)
+  study.short_gap_minutes = short_gap_minutes
   [low, high, ..] = study.compare() else panic("each policy has an outcome for cars")
   expect low.losses.total().minutes.closed >= high.losses.total().minutes.closed
   expect low.losses.total().vehicles_delayed() >= high.losses.total().vehicles_delayed()

@@ -173,7 +173,8 @@ pub fn Timeline.closures(self) -> List<Closure> {
 }
 
 // The longest on record. Of several that are equally long, this is the first. To learn whether
-// unknown time could hide a longer one, pass it to `may_have_longer_than`.
+// unknown time could hide a longer one, pass it to `may_have_longer_than`, or on a bridge
+// with short gaps ask `Rule.may_hide_longer`.
 pub fn Timeline.longest_closure(self) -> Closure? {
   claim (result is none) == every minute in @from..@to { @state_at(minute) != :closed }
   claim if result is some(longest) { @has_closure(longest) }
