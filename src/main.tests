@@ -509,8 +509,10 @@ test "a year's cover goes by the wind records, and not by the unknown time" with
   })
 }
 
-test "a wrong first month or share on record is a mistake under every report" with scenarios {
-  (field, value) = each(("year_first_month", 13), ("min_recorded_percent", 0))
+test "a wrong first month, share on record or short gap is a mistake under every report"
+    with scenarios {
+  (field, value) =
+    each(("year_first_month", 13), ("min_recorded_percent", 0), ("short_gap_minutes", 181))
   report = each(Report.all)
   with_tool(() => {
     write_years(storms_text, plain_policy, "\"{field}\": {value},")
@@ -589,5 +591,192 @@ test "README.md shows the years and the mean of the four storms" with scenarios 
     write_years(storms_text, plain_policy, late_ferry)
     result = run_command("plan wind traffic --ferry ferry --report {report}")
     expect result.exit_code == 0 and readme.contains("```\n{result.stdout}```\n")
+  })
+}
+
+const car_limit = `{"car": {"limit": 20}}`
+
+// Writes a study of Wednesday 10 January 2024, with a policy for each calm period. Each of the
+// `winds` is a day of that month, a time and a record's two cells.
+fn write_wednesday(
+  winds: [(Int, Str, Str)],
+  short_gap_minutes: Int,
+  calm_periods: [Int],
+  record_minutes: Int = 2000,
+  classes: Str = car_limit,
+) {
+  records = winds.map(((day, time, cells)) => "2024-01-{day.zero_pad(2)}T{time}+01:00,{cells}\n")
+  policies = List<Text>.filled_by(calm_periods.size, index => {
+    name = ["a", "b", "c"][index]
+    "\{\"name\": \"{name}\", \"calm_minutes\": {calm_periods[index]}, \"classes\": {classes}}"
+  })
+
+  write_file("wind", "time,speed,direction\n{records.join("")}")
+  write_file("traffic", "class,hour,workday,holiday\n{steady_rows("car", 600, 300)}")
+  write_file(
+    "plan",
+    """
+      \{"period": \{"first_day": "2024-01-10", "last_day": "2024-01-10"}, "rush_hours": [7, 8],
+      "record_minutes": {record_minutes}, "short_gap_minutes": {short_gap_minutes},
+      "policies": [{policies.join(", ")}]}
+      """,
+  )
+}
+
+const light = "5,270"
+
+test "one lost record on a quiet day costs ten minutes, under every policy" with scenarios {
+  with_tool(() => {
+    write_wednesday([], 10, [0, 30, 120], record_minutes: 10)
+
+    // The records start at 21:00 on the day before, and the one for 07:00 is lost.
+    var wind = "time,speed,direction\n"
+    for minute in 21 * 60..48 * 60 by 10 {
+      if minute == (24 + 7) * 60 { continue }
+      time = "{(minute / 60 % 24).zero_pad(2)}:{(minute % 60).zero_pad(2)}"
+      wind.add("2024-01-{(9 + minute / 1440).zero_pad(2)}T{time}+01:00,{light}\n")
+    }
+
+    write_file("wind", wind)
+    expect rows("") == [
+      "car,bridge (a),1430,0,10,0.00,0,0,,0,,",
+      "car,bridge (b),1430,0,10,0.00,0,0,,0,,",
+      "car,bridge (c),1430,0,10,0.00,0,0,,0,,",
+    ]
+  })
+}
+
+test "with short gaps of 0 minutes, one lost minute costs a calm period" with scenarios {
+  with_tool(() => {
+    write_wednesday([(9, "12:00", light), (10, "07:00", ","), (10, "07:01", light)], 0, [
+      0, 30, 120,
+    ])
+    expect rows("") == [
+      "car,bridge (a),1439,0,1,0.00,0,0,,0,,",
+      "car,bridge (b),1409,0,31,0.00,0,0,,0,,",
+      "car,bridge (c),1319,0,121,0.00,0,0,,0,,",
+    ]
+  })
+}
+
+test "a gap is short up to the plan's minutes, and not a minute more" with scenarios {
+  winds: List<(Int, Str, Str)> = [
+    (9, "12:00", light),
+    (10, "03:00", ","),
+    (10, "03:20", light),
+    (10, "07:00", ","),
+    (10, "07:21", light),
+    (10, "15:00", ",270"),
+    (10, "15:10", light),
+    (10, "15:20", ","),
+    (10, "15:30", light),
+  ]
+  with_tool(() => {
+    write_wednesday(winds, 20, [60])
+    expect rows("--report seasons")
+      == ["car,bridge (a),winter,yes,39,0,81,0.00,0", "car,bridge (a),winter,no,1280,0,40,0.00,0"]
+  })
+}
+
+test "the record after a short gap opens the bridge for one class, and closes it for another"
+    with scenarios {
+  winds: List<(Int, Str, Str)> = [
+    (9, "12:00", light),
+    (10, "06:50", ","),
+    (10, "07:00", "20,270"),
+    (10, "09:00", light),
+  ]
+  with_tool(() => {
+    write_wednesday(winds, 10, [60], classes: `{"car": {"limit": 25}, "truck": {"limit": 20}}`)
+    write_file(
+      "traffic",
+      "class,hour,workday,holiday\n{steady_rows("car", 600, 300)}{steady_rows("truck", 60, 30)}",
+    )
+    write_file("ferry", "from,to\n{january(10, 6)},{january(10, 8)}\n")
+    expect rows("--ferry ferry") == [
+      "car,bridge (a),1430,0,10,0.00,0,0,0,0,,",
+      "car,ferry,1320,120,0,8.33,1200,60,120,1,120,no",
+      "truck,bridge (a),1250,180,10,12.59,180,120,60,1,180,yes",
+      "truck,ferry,1320,120,0,8.33,120,60,120,1,120,no",
+    ]
+  })
+}
+
+test "absent rows and empty speeds join into one gap, even from before the study" with scenarios {
+  winds: List<(Int, Str, Str)> = [
+    (9, "17:00", light),
+    (10, "00:10", light),
+    (10, "06:50", ","),
+    (10, "07:30", light),
+    (10, "14:00", ","),
+    (10, "14:30", light),
+    (10, "20:00", light),
+  ]
+  with_tool(() => {
+    write_wednesday(winds, 60, [30], record_minutes: 360)
+    expect rows("--report seasons")
+      == ["car,bridge (a),winter,yes,60,0,60,0.00,0", "car,bridge (a),winter,no,1170,0,150,0.00,0"]
+  })
+}
+
+test "a short gap comes after a speed, and a record with no direction is no part of one"
+    with scenarios {
+  classes = `{"car": {"limit": 25, "sectors": [{"from": 225, "to": 315, "limit": 20}]}}`
+  winds: List<(Int, Str, Str)> = [
+    (10, "00:00", ","),
+    (10, "00:10", light),
+    (10, "07:00", "22,"),
+    (10, "07:10", light),
+    (10, "15:00", ","),
+    (10, "15:10", "5,"),
+  ]
+  with_tool(() => {
+    write_wednesday(winds, 30, [60], classes: classes)
+    expect rows("--report seasons")
+      == ["car,bridge (a),winter,yes,50,0,70,0.00,0", "car,bridge (a),winter,no,1240,0,80,0.00,0"]
+  })
+}
+
+test "a short gap still counts against its year's cover" with scenarios {
+  wind = `
+    time,speed,direction
+    2021-12-31T00:00+01:00,5,270
+    2022-12-31T20:30+01:00,,
+    2022-12-31T23:30+01:00,5,270
+    2023-02-08T06:00+01:00,25,270
+    2023-02-08T12:00+01:00,5,270
+    `
+  plan = `
+    {"period": {"first_day": "2022-01-01", "last_day": "2023-12-31"}, "record_minutes": 2000000,
+    "rush_hours": [7, 8], "short_gap_minutes": 180, "min_recorded_percent": 100,
+    "policies": [{"name": "a", "calm_minutes": 120, "classes": {"car": {"limit": 20}}}]}
+    `
+  with_tool(() => {
+    write_file("plan", plan)
+    write_file("wind", wind)
+    write_file("traffic", "class,hour,workday,holiday\n{steady_rows("car", 600, 300)}")
+    expect rows("--report years") == [
+      "car,bridge (a),2022,thin,525420,0,180,0.00,0,0,0,0",
+      "car,bridge (a),2023,good,525120,480,0,0.09,4800,120,1,1",
+    ]
+  })
+}
+
+test "a record that's lost after a gale doesn't reopen the bridge, and may hide a longer closure"
+    with scenarios {
+  winds: List<(Int, Str, Str)> = [
+    (9, "12:00", light),
+    (10, "06:00", "25,270"),
+    (10, "07:00", light),
+    (10, "07:10", ","),
+    (10, "07:20", light),
+  ]
+  with_tool(() => {
+    write_wednesday(winds, 10, [120])
+    expect rows("") == ["car,bridge (a),1260,180,0,12.50,1800,120,,1,180,yes"]
+
+    // In the list, the mark only says what the closure borders on.
+    expect rows("--report closures")
+      == ["car,bridge (a),2024-01-10T06:00+01:00,2024-01-10T09:00+01:00,180,no"]
   })
 }

@@ -2,6 +2,7 @@
 import json { Json }
 import time { Date }
 import ../calendar { Calendar, Days }
+import ../closures { ShortGapMinutes }
 import ../ferry { FerryLog }
 import ../limits { Limits, Sector, limit_for }
 import ../period { Minutes, Period }
@@ -19,6 +20,7 @@ pub data Plan {
   ferry_period: Days? = none,
   year_first_month: time.Month = 1,
   min_recorded_percent: RecordedPercent = default_recorded_percent,
+  short_gap_minutes: ShortGapMinutes = 0,
   policies: List<PolicyEntry>,
 }
   where record_minutes > 0, "record_minutes has to be at least 1",
@@ -45,6 +47,7 @@ pub fn Plan.study(
   claim result.calendar.period == @period.period()
   claim result.year_first_month == @year_first_month
   claim result.min_recorded_percent == @min_recorded_percent
+  claim result.short_gap_minutes == @short_gap_minutes
   claim result.wind == old wind and identical(result.traffic, old traffic)
   claim result.policies.size == @policies.size
     and every i, entry in @policies { entry.describes(result.policies[i]) }
@@ -68,6 +71,7 @@ pub fn Plan.study(
     ferry,
     year_first_month: @year_first_month,
     min_recorded_percent: @min_recorded_percent,
+    short_gap_minutes: @short_gap_minutes,
   }
 }
 

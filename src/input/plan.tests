@@ -104,3 +104,15 @@ test "a first month or a share on record that isn't a whole number in its range 
     expect complaint(plan_with(field, value)).contains(field)
   }
 }
+
+test "no gap is short, unless the plan gives up to 180 minutes" {
+  expect read_plan(plan_text(policy_text)).short_gap_minutes == 0
+
+  minutes = each(0, 1, 180)
+  expect read_plan(plan_with("short_gap_minutes", "{minutes}")).short_gap_minutes == minutes
+}
+
+test "a short gap that isn't a whole number from 0 to 180 is named" {
+  value = each("181", "-1", "7.5", "10.0", `"10"`, "null", "true", "[10]")
+  expect complaint(plan_with("short_gap_minutes", value)).contains("short_gap_minutes")
+}
