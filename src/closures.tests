@@ -20,15 +20,22 @@ fn Weather.record(self, at: Minute) -> Record {
   }
 }
 
+fn wind_of(minutes: [Weather]) -> Wind {
+  Wind.new(List<Record>.filled_by(minutes.size, at => minutes[at].record(at)), 1)
+}
+
+fn westerly_rule(calm_minutes: CalmMinutes, short_gap_minutes: ShortGapMinutes) -> Rule {
+  limits = Limits.new(25, [Sector { from: 225, to: 315, limit: 20 }])
+  Rule { limits, calm_minutes, short_gap_minutes }
+}
+
 fn states(
   minutes: [Weather],
   calm_minutes: CalmMinutes,
   period: Period,
   short_gap_minutes: ShortGapMinutes = 0,
 ) -> List<State> {
-  records = List<Record>.filled_by(minutes.size, at => minutes[at].record(at))
-  limits = Limits.new(25, [Sector { from: 225, to: 315, limit: 20 }])
-  timeline = Rule { limits, calm_minutes, short_gap_minutes }.apply(Wind.new(records, 1), period)
+  timeline = westerly_rule(calm_minutes, short_gap_minutes).apply(wind_of(minutes), period)
   timeline.spans.flat_map(span => List.filled(span.to - span.from, span.state))
 }
 
@@ -160,6 +167,24 @@ test "short gaps open just the minutes on record that calm in them would have op
   for minute, state in states(minutes, calm_minutes, period, short_gap) {
     expect state == if minutes[minute] == :missing { before[minute] } else { if_calm[minute] }
   }
+}
+
+test "the longest closure is in doubt just when a gale in every gap would make a longer one" (
+  spells: List<(Weather, ShortCalm)>,
+  calm_minutes: ShortCalm,
+  short_gap: Offset,
+) {
+  // No closure is near an end of the study.
+  quiet = List.filled(6, Weather.light)
+  minutes = quiet + quiet + spells.flat_map(((weather, size)) => List.filled(size, weather)) + quiet
+  period = Period { from: quiet.size, to: minutes.size }
+  rule = westerly_rule(calm_minutes, short_gap)
+  bridge = rule.apply(wind_of(minutes), period)
+
+  worst = is_closed_by_operator(minutes.map(each => each != :light), calm_minutes)
+  longest_possible = worst.split_where(is_closed => not is_closed).map(run => run.size).max() else 0
+  expect rule.may_hide_longer(wind_of(minutes), bridge)
+    == bridge.longest_closure().map(longest => longest_possible > longest.period.minutes())
 }
 
 test "a calm period may last forever, and no longer" {

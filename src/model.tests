@@ -27,6 +27,7 @@ const step_minutes = 50
 
 type RecordMinutes = Int where 1 <= it <= 3000
 type CalmMinutes = Int where 0 <= it <= 400
+type GapMinutes = Int where 0 <= it <= 180
 type Sectors = List<(Octant, Width, Speed)> where it.size <= 3
 
 data Policy { calm_minutes: CalmMinutes, by_class: [(Speed, Sectors); 2] }
@@ -34,6 +35,7 @@ data Policy { calm_minutes: CalmMinutes, by_class: [(Speed, Sectors); 2] }
 pub data Case {
   dates: Dates,
   record_minutes: RecordMinutes,
+  short_gap_minutes: GapMinutes,
   rush_hours: List<Hour>,
   is_extra_holiday: [Bool; 2],
   policies: [Policy; 2],
@@ -55,7 +57,7 @@ pub fn Case.plan_text(self) -> Text {
   """
     \{"period": {days_text(@date(0), @date(1))}, {ferry} "record_minutes": {@record_minutes},
     "rush_hours": {@rush_hours}, "extra_holidays": ["{extra.join(`", "`)}"],
-    "policies": [{policies.join(", ")}]}
+    "short_gap_minutes": {@short_gap_minutes}, "policies": [{policies.join(", ")}]}
     """
 }
 
@@ -128,7 +130,8 @@ fn Case.is_rush(self, minute: Int) -> Bool {
 type State = open | closed | unknown
 
 // Two operators keep a countdown. One takes whatever isn't on record for calm, and one for a storm.
-fn Case.bridge(self, policy: Policy, class: Int) -> List<State> {
+// When a gap turns out to be short, the second goes back and counts its minutes as calm.
+fn Case.bridge(self, policy: Policy, class: Int, short_gap_minutes: Int) -> List<State> {
   (general, sectors) = policy.by_class[class]
   limits = List<Int>.filled_by(8, octant => {
     covering = sectors.filter(((from, width, _)) => (octant - from + 8) % 8 < width)
@@ -136,20 +139,30 @@ fn Case.bridge(self, policy: Policy, class: Int) -> List<State> {
   })
 
   var states = List<State>(), best_wait = 0, worst_wait = 0
-  var stale_at = Int.min_value(), is_windy = false, is_calm = false
+  var stale_at = Int.min_value(), has_speed = false, is_windy = false, is_calm = false
+
+  // The latest minute with a speed, and the second operator's wait then.
+  var last_seen: (Int, Int)? = none
   for minute in -1000..study_minutes {
     if minute % step_minutes == 0
         and Step.of(minute / step_minutes) is some(step)
         and @records.get(step) is some((speed, octant)) {
       possible = if octant is some(known) { limits[known..known + 1] } else { limits[..] }
+      has_speed = speed is not none
       is_windy = speed is some(known) and possible.all(limit => known >= limit)
       is_calm = speed is some(known) and possible.all(limit => known < limit)
       stale_at = minute + @record_minutes
     }
 
     is_fresh = minute < stale_at
+    if is_fresh and has_speed and last_seen is some((at, wait)) {
+      gap = minute - at - 1
+      if gap <= short_gap_minutes { worst_wait = wait - gap }
+    }
+
     best_wait = if is_fresh and is_windy { policy.calm_minutes + 1 } else { best_wait - 1 }
     worst_wait = if is_fresh and is_calm { worst_wait - 1 } else { policy.calm_minutes + 1 }
+    if is_fresh and has_speed { last_seen = (minute, worst_wait) }
     if minute < 0 { continue }
     states.push(if best_wait > 0 { :closed } else if worst_wait > 0 { :unknown } else { :open })
   }
@@ -184,10 +197,12 @@ pub fn Case.reports(self) -> Reports {
   ferry = @ferry()
   for class, name in classes {
     for index, policy in @policies {
-      @add_rows(edit reports, "{name},bridge (P{index})", class, @bridge(policy, class), ferry)
+      states = @bridge(policy, class, @short_gap_minutes)
+      certain = @bridge(policy, class, 0)
+      @add_rows(edit reports, "{name},bridge (P{index})", class, states, certain, ferry)
     }
 
-    @add_rows(edit reports, "{name},ferry", class, ferry, ferry)
+    @add_rows(edit reports, "{name},ferry", class, ferry, ferry, ferry)
   }
 
   reports
@@ -214,12 +229,14 @@ fn Count.cells(self) -> Text {
   "{open},{closed},{unknown},{percent},{(@sixtieths + 30) / 60}"
 }
 
+// `certain` is open just where no wind in any gap could have closed the crossing.
 fn Case.add_rows(
   self,
   edit reports: Reports,
   name: Str,
   class: Int,
   states: [State],
+  certain: [State],
   ferry: [State],
 ) {
   var total = Count {}, cuts = [Count {}; 8], in_rush = 0, with_ferry = 0
@@ -244,7 +261,7 @@ fn Case.add_rows(
   }
 
   var not_open = 0, longest_not_open = 0
-  for state in states {
+  for state in certain {
     not_open = if state == :open { 0 } else { not_open + 1 }
     longest_not_open = max(longest_not_open, not_open)
   }

@@ -10,6 +10,7 @@ type Days = Int where -1 <= it <= 1
 type Offset = Int where -4 <= it <= 2
 type Hours = Int where 1 <= it <= 400
 type CalmHours = Int where 0 <= it <= 3
+type GapHours = Int where 0 <= it <= 3
 type Percent = Int where 85 <= it <= 100
 
 // How much each end takes off the four years.
@@ -30,6 +31,7 @@ pub data Case {
   first_month: time.Month,
   min_percent: Percent,
   calm_hours: [CalmHours; 2],
+  short_gap_hours: GapHours,
   spells: List<(Month, Offset, Hours, Weather)>,
   cancellations: List<(Month, Offset, Hours)>,
 }
@@ -68,7 +70,8 @@ pub fn Case.plan_text(self) -> Text {
   """
     \{"period": {@study.json()}, "ferry_period": {@ferry.json()}, "record_minutes": 9000000,
     "year_first_month": {@first_month}, "min_recorded_percent": {@min_percent},
-    "rush_hours": [0, 7], "policies": [{policies.join(", ")}]}
+    "short_gap_minutes": {60 * @short_gap_hours}, "rush_hours": [0, 7],
+    "policies": [{policies.join(", ")}]}
     """
 }
 
@@ -148,11 +151,21 @@ type Crossing = List<(State, Bool)>
 
 fn Case.bridge(self, calm_hours: Int, class: Int) -> Crossing {
   hours = @weather()
+
+  // The hours start and end calm, so each gap lies between two records.
+  var mended = List<Weather>()
+  for run in hours.chunks_by(weather => weather) {
+    is_short_gap = run[0] == :missing and run.size <= @short_gap_hours
+    mended.grow_by(run.size, if is_short_gap { :calm } else { run[0] })
+  }
+
   List.filled_by(hour_count, hour => {
-    recent = hours[max(hour - calm_hours, 0)..hour + 1]
+    recent = mended[max(hour - calm_hours, 0)..hour + 1]
     state: State = if recent.has(:gale) or (class == 1 and recent.has(:breeze)) {
       :closed
-    } else if recent.has(:missing) or (class == 1 and recent.has(:aimless)) {
+    } else if hours[hour] == :missing
+        or recent.has(:missing)
+        or (class == 1 and recent.has(:aimless)) {
       :unknown
     } else {
       :open

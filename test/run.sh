@@ -60,6 +60,22 @@ END
 "$PROGRAM" plan.json wind.csv traffic.csv --csv --report mean > out
 tail -n +2 out | diff expected -
 
+# When the gaps are short, the calm period after each is open. Fifty years still have the same cover.
+sed 's/"record_minutes"/"short_gap_minutes": 30, &/' plan.json > short.json
+cat > expected <<END
+car,bridge (A),$((days * 1410)),0,$((days * 30)),0.00,0,0,,0,,
+truck,bridge (A),$((days * 1320)),$((days * 90)),$((days * 30)),6.38,$((days * 90)),0,,$days,90,no
+END
+"$PROGRAM" short.json wind.csv traffic.csv --csv > out
+tail -n +2 out | diff expected -
+
+cat > expected <<END
+car,bridge (A),wind,50,0,10958,0,0,0.00,0.00,1975,0
+truck,bridge (A),wind,50,32873,10958,32873,0,365.26,365.26,1976,$((366 * 90))
+END
+"$PROGRAM" short.json wind.csv traffic.csv --csv --report mean > out
+tail -n +2 out | diff expected -
+
 # A report that couldn't be written in full mustn't pass for a finished one.
 if [ -w /dev/full ]; then
   code=0
