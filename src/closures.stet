@@ -4,7 +4,7 @@ must only panic explicitly
 
 import ./limits { Limits }
 import ./period { Minutes, Period }
-import ./timeline { State, Timeline }
+import ./timeline { Closure, State, Timeline }
 import ./wind { Reading, Wind }
 
 // How long the wind has to stay below the limit before the bridge reopens.
@@ -38,6 +38,11 @@ pub spec fn Rule.takes_for_calm(self, wind: Wind, minute: Int) -> Bool {
 pub spec fn Rule.opens(self, wind: Wind, minute: Int) -> Bool {
   @sees_calm(wind, minute)
     and every earlier in minute - @calm_minutes..minute + 1 { @takes_for_calm(wind, earlier) }
+}
+
+// No wind in any gap could have closed this minute.
+pub spec fn Rule.is_surely_open(self, wind: Wind, minute: Int) -> Bool {
+  every earlier in minute - @calm_minutes..minute + 1 { @sees_calm(wind, earlier) }
 }
 
 pub spec fn Rule.agrees(self, wind: Wind, minute: Int, state: State) -> Bool {
@@ -76,6 +81,12 @@ pub fn Rule.apply(self, wind: Wind, period: Period) -> Timeline {
     invariant every minute in calm_from..calm_to { @takes_for_calm(wind, minute) }
     invariant every minute in timeline.to..min(calm_to, period.to) { not @opens(wind, minute) }
 
+    proof closed_is_never_open(self, wind)
+    prove every minute in calm_to..reading.from { not @sees_calm(wind, minute) }
+    prove every minute in min(timeline.to, period.to)..min(reading.from, period.to) {
+      not @opens(wind, minute)
+    }
+
     if reading.from - calm_to > @short_gap_minutes { calm_from = reading.from }
     calm_to = reading.to
     match @limits.judge(reading) {
@@ -86,6 +97,10 @@ pub fn Rule.apply(self, wind: Wind, period: Period) -> Timeline {
       :calm => {
         // A short gap counts towards the calm period, but its own minutes are never open.
         open_from = max(calm_from + @calm_minutes, reading.from)
+        prove every minute in reading.from..calm_to {
+          @opens(wind, minute) == (open_from <= minute)
+        }
+
         if open_from < calm_to { settle(edit timeline, period, open_from, calm_to, :open) }
       }
       :unclear => calm_from = calm_to
@@ -96,9 +111,25 @@ pub fn Rule.apply(self, wind: Wind, period: Period) -> Timeline {
   timeline
 }
 
+// The closure may be longer itself, or a longer stretch has no minute that's surely open.
+pub spec fn Rule.leaves_room(self, wind: Wind, bridge: Timeline, closure: Closure) -> Bool {
+  closure.may_be_longer or any run: Period {
+    bridge.from <= run.from
+      and run.to <= bridge.to
+      and run.to - run.from > closure.period.to - closure.period.from
+      and every minute in run.from..run.to { not @is_surely_open(wind, minute) }
+  }
+}
+
 // Whether missing wind could have made a longer closure than the longest in `bridge`, which is what
 // `apply` returned. It's none if there's no closure.
 pub fn Rule.may_hide_longer(self, wind: Wind, bridge: Timeline) -> Bool? {
+  proved require every minute in bridge.from..bridge.to {
+    @agrees(wind, minute, bridge.state_at(minute))
+  }
+
+  claim result == bridge.longest_closure().map(longest => @leaves_room(wind, bridge, longest))
+
   longest = try bridge.longest_closure()
   if @short_gap_minutes == 0 { return bridge.may_have_longer_than(longest) }
 
@@ -106,6 +137,17 @@ pub fn Rule.may_hide_longer(self, wind: Wind, bridge: Timeline) -> Bool? {
   // open.
   period = Period { from: bridge.from, to: bridge.to }
   Rule { ..self, short_gap_minutes: 0 }.apply(wind, period).may_have_longer_than(longest)
+}
+
+// A short gap never cuts short the calm period after a wind at the limit.
+proof fn closed_is_never_open(rule: Rule, wind: Wind) {
+  claim every minute: Int { not (rule.closes(wind, minute) and rule.opens(wind, minute)) } by {
+    prove every reading in wind.readings {
+      if rule.limits.is_windy(reading) {
+        not rule.takes_for_calm(wind, min(max(minute, reading.from), reading.to - 1))
+      }
+    }
+  }
 }
 
 fn settle(edit timeline: Timeline, period: Period, from: Int, to: Int, state: State) {

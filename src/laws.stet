@@ -32,8 +32,8 @@ pub proof fn each_minute_has_its_records_wind(
 }
 
 // The bridge never reopens until the full calm period has passed. For a minute to be open, there
-// has to be a reading below the limit for it and for each minute of the calm period before it, so
-// missing weather is never counted as open either.
+// has to be a reading below the limit for it, so missing weather is never counted as open either.
+// Each minute of the calm period before it has to have one too, or be in a short gap.
 pub proof fn open_only_after_full_calm(
   rule: Rule,
   wind: Wind,
@@ -45,7 +45,8 @@ pub proof fn open_only_after_full_calm(
   require minute - rule.calm_minutes <= earlier <= minute
   require rule.apply(wind, period).state_at(minute) == :open
 
-  claim any reading in wind.readings { reading.from <= earlier < reading.to }
+  claim wind.has_reading_at(earlier)
+    or (earlier < minute and wind.has_short_gap_at(earlier, rule.short_gap_minutes))
   claim every reading in wind.readings {
     if reading.from <= earlier < reading.to {
       every direction in 0..360 {
@@ -76,6 +77,7 @@ pub proof fn stricter_never_closes_less(
   part: Period,
 ) {
   require strict.limits.is_at_most(lenient.limits) and strict.calm_minutes >= lenient.calm_minutes
+  require strict.short_gap_minutes <= lenient.short_gap_minutes
   require period.from <= part.from and part.to <= period.to
 
   claim strict.apply(wind, period).tally(part).closed
@@ -93,6 +95,7 @@ pub proof fn stricter_never_closes_less(
 
 pub proof fn stricter_in_each_minute(strict: Rule, lenient: Rule, wind: Wind, minute: Int) {
   require strict.limits.is_at_most(lenient.limits) and strict.calm_minutes >= lenient.calm_minutes
+  require strict.short_gap_minutes <= lenient.short_gap_minutes
 
   claim if lenient.closes(wind, minute) { strict.closes(wind, minute) }
   claim if strict.opens(wind, minute) { lenient.opens(wind, minute) }
@@ -132,7 +135,7 @@ pub proof fn missing_wind_hides_no_longer_closure(
   actual: Wind,
 ) {
   require rule.apply(known, period).longest_closure() == longest
-  require not rule.apply(known, period).may_have_longer_than(longest)
+  require rule.may_hide_longer(known, rule.apply(known, period)) == false
   require every reading in known.readings {
     any real in actual.readings {
       real.from == reading.from
@@ -151,11 +154,9 @@ pub proof fn missing_wind_hides_no_longer_closure(
     if rule.sees_calm(known, minute) { rule.sees_calm(actual, minute) }
   }
 
-  unknown_time_hides_no_longer_closure(
-    rule.apply(known, period),
-    longest,
-    rule.apply(actual, period),
-  )
+  prove every minute in period.from..period.to {
+    if rule.closes(actual, minute) { not rule.is_surely_open(known, minute) }
+  }
 }
 
 // The rest are about what the comparison returns, which is what the command prints.
@@ -165,8 +166,61 @@ pub spec fn is_named_for(outcome: Outcome, policy: Policy, study: Study) -> Bool
   outcome.crossing == :bridge(policy.name) and any own in study.policies { identical(own, policy) }
 }
 
-// From the records to the comparison: an open minute, and each minute of the calm period before it,
-// has a fresh record whose speed is below the class's limit. So missing weather is never open.
+// The minute lies between two in which a record with a speed stands, with at most `longest` minutes
+// between them, and has no such record itself.
+pub spec fn is_in_short_gap(
+  records: [Record],
+  record_minutes: Int,
+  longest: Int,
+  minute: Int,
+) -> Bool {
+  not has_speed_at(records, record_minutes, minute) and any before in minute - longest..minute {
+    any after in minute + 1..before + longest + 2 {
+      has_speed_at(records, record_minutes, before) and has_speed_at(records, record_minutes, after)
+    }
+  }
+}
+
+pub spec fn has_speed_at(records: [Record], record_minutes: Int, minute: Int) -> Bool {
+  any record in records {
+    record.stands(records, record_minutes, minute) and record.speed is not none
+  }
+}
+
+// The gaps between readings that a rule takes for short are just the records' short gaps.
+pub proof fn short_gaps_are_the_records(
+  records: List<Record>,
+  record_minutes: RecordMinutes,
+  wind: Wind,
+  longest: Int,
+  minute: Int,
+) {
+  require Wind.new(records, record_minutes) returns made and made == wind
+
+  claim wind.has_short_gap_at(minute, longest)
+    == is_in_short_gap(records, record_minutes, longest, minute)
+
+  prove every at: Int {
+    wind.has_reading_at(at) == has_speed_at(records, record_minutes, at)
+  } by {
+    each_minute_has_its_records_wind(records, record_minutes, wind, at)
+  }
+
+  prove every i in 1..wind.readings.size {
+    if wind.readings[i - 1].to <= minute < wind.readings[i].from
+        and wind.readings[i].from - wind.readings[i - 1].to <= longest {
+      is_in_short_gap(records, record_minutes, longest, minute)
+    }
+  } by {
+    prove has_speed_at(records, record_minutes, wind.readings[i - 1].to - 1)
+    prove has_speed_at(records, record_minutes, wind.readings[i].from)
+    prove not wind.has_reading_at(minute)
+  }
+}
+
+// From the records to the comparison: an open minute has a fresh record whose speed is below the
+// class's limit, so missing weather is never open. So has each minute of the calm period before it,
+// unless it's in a short gap.
 pub proof fn comparison_is_open_only_after_calm_records(
   records: List<Record>,
   record_minutes: RecordMinutes,
@@ -182,6 +236,8 @@ pub proof fn comparison_is_open_only_after_calm_records(
   require study.calendar.period.from <= minute < study.calendar.period.to
   require minute - policy.calm_minutes <= earlier <= minute
   require outcome.timeline.state_at(minute) == :open
+  require earlier == minute
+    or not is_in_short_gap(records, record_minutes, study.short_gap_minutes, earlier)
 
   claim policy.limits.get(outcome.vehicle_class) is some(limits) and any record in records {
     record.stands(records, record_minutes, earlier)
@@ -195,7 +251,10 @@ pub proof fn comparison_is_open_only_after_calm_records(
 
   if policy.limits.get(outcome.vehicle_class) is some(limits) {
     // The rule saw a calm reading in that minute.
-    prove Rule { limits, calm_minutes: policy.calm_minutes }.sees_calm(study.wind, earlier)
+    short_gaps_are_the_records(
+      records, record_minutes, study.wind, study.short_gap_minutes, earlier,
+    )
+    prove study.rule_for(policy, limits).sees_calm(study.wind, earlier)
 
     // That reading is a record's.
     each_minute_has_its_records_wind(records, record_minutes, study.wind, earlier)
@@ -230,7 +289,7 @@ pub proof fn comparison_is_closed_only_by_real_wind(
   }
 
   if policy.limits.get(outcome.vehicle_class) is some(limits) {
-    prove Rule { limits, calm_minutes: policy.calm_minutes }.closes(study.wind, minute)
+    prove study.rule_for(policy, limits).closes(study.wind, minute)
   }
 }
 
@@ -264,6 +323,7 @@ pub proof fn stricter_never_looks_better(
   require is_named_for(outcome, strict, study) and is_named_for(other, lenient, other_study)
   require study.wind == other_study.wind and study.calendar == other_study.calendar
   require identical(study.traffic, other_study.traffic)
+  require study.short_gap_minutes <= other_study.short_gap_minutes
   require outcome.vehicle_class == other.vehicle_class
   require strict.calm_minutes >= lenient.calm_minutes
   require strict.limits.get(outcome.vehicle_class) is some(low)
@@ -288,8 +348,8 @@ pub proof fn stricter_never_looks_better(
       is_no_more_open(outcome.timeline, other.timeline, minute)
     } by {
       stricter_in_each_minute(
-        Rule { limits: low, calm_minutes: strict.calm_minutes },
-        Rule { limits: high, calm_minutes: lenient.calm_minutes },
+        study.rule_for(strict, low),
+        other_study.rule_for(lenient, high),
         study.wind,
         minute,
       )

@@ -178,13 +178,18 @@ pub spec fn Study.is_under(self, policy: Policy, outcome: Outcome) -> Bool {
     and every minute in @calendar.period.from..@calendar.period.to {
       rule.agrees(@wind, minute, outcome.timeline.state_at(minute))
     }
+    and outcome.may_hide_longer == outcome.timeline.longest_closure()
+      .map(longest => rule.leaves_room(@wind, outcome.timeline, longest))
 }
 
 pub spec fn Study.is_on_ferry(self, outcome: Outcome) -> Bool {
   log = @ferry else return false
-  outcome.crossing == :ferry and every minute in @calendar.period.from..@calendar.period.to {
-    outcome.timeline.state_at(minute) == log.state_at(minute)
-  }
+  outcome.crossing == :ferry
+    and every minute in @calendar.period.from..@calendar.period.to {
+      outcome.timeline.state_at(minute) == log.state_at(minute)
+    }
+    and outcome.may_hide_longer == outcome.timeline.longest_closure()
+      .map(longest => outcome.timeline.may_have_longer_than(longest))
 }
 
 // The losses are those of the outcome's own timeline, with its own class's traffic.
@@ -232,7 +237,7 @@ fn Study.measure(
 
   claim @adds_up(result)
   claim result.crossing == old crossing and result.vehicle_class == vehicle_class
-  claim result.timeline == old timeline
+  claim result.timeline == old timeline and result.may_hide_longer == may_hide_longer
   claim @has_time_with_ferry(result)
   claim if @traffic.get(vehicle_class) == traffic { @has_figures(result) }
 

@@ -1,5 +1,4 @@
 // What the study group can rely on in the years and their mean. None of this is compiled.
-import ./closures { Rule }
 import ./laws { is_named_for, is_no_more_open }
 import ./means { Average }
 import ./period { Period }
@@ -196,8 +195,8 @@ proof fn stricter_timeline(
       is_no_more_open(outcome.timeline, other.timeline, minute)
     } by {
       laws.stricter_in_each_minute(
-        Rule { limits: low, calm_minutes: strict.calm_minutes },
-        Rule { limits: high, calm_minutes: lenient.calm_minutes },
+        study.rule_for(strict, low),
+        other_study.rule_for(lenient, high),
         study.wind,
         minute,
       )
