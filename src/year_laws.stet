@@ -167,7 +167,7 @@ spec fn is_never_more_open(a: Outcome, b: Outcome) -> Bool {
   }
 }
 
-spec fn lie_within(chosen: [RatedYear], from: Int, to: Int) -> Bool {
+pub spec fn lie_within(chosen: [RatedYear], from: Int, to: Int) -> Bool {
   every rated in chosen {
     from <= rated.year.period.from and rated.year.period.to <= to
   }
