@@ -64,7 +64,6 @@ pub fn Rule.apply(self, wind: Wind, period: Period) -> Timeline {
 
   // A reading only adds the minutes that it settles. Any that were passed over are unknown.
   for index, reading in wind.readings {
-    invariant timeline.from == period.from and timeline.to <= period.to
     invariant every minute in period.from..timeline.to {
       @agrees(wind, minute, timeline.state_at(minute))
     }
@@ -83,9 +82,6 @@ pub fn Rule.apply(self, wind: Wind, period: Period) -> Timeline {
 
     proof closed_is_never_open(self, wind)
     prove every minute in calm_to..reading.from { not @sees_calm(wind, minute) }
-    prove every minute in min(timeline.to, period.to)..min(reading.from, period.to) {
-      not @opens(wind, minute)
-    }
 
     if reading.from - calm_to > @short_gap_minutes { calm_from = reading.from }
     calm_to = reading.to

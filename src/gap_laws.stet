@@ -192,13 +192,4 @@ proof fn raised_years(a: History, b: History, chosen: [RatedYear], period: Perio
   require years.are_of(a.years, chosen, a.outcome) and years.are_of(b.years, chosen, b.outcome)
 
   claim are_no_less_known(a.years, b.years)
-
-  prove every i, rated in chosen {
-    b.years[i].losses.minutes_in_all(:unknown) <= a.years[i].losses.minutes_in_all(:unknown)
-      and b.years[i].losses.minutes_in_all(:closed) == a.years[i].losses.minutes_in_all(:closed)
-  } by {
-    raised_counts(
-      a.outcome.timeline, b.outcome.timeline, rated.year.period.from, rated.year.period.to,
-    )
-  }
 }

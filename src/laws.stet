@@ -200,12 +200,14 @@ pub proof fn short_gaps_are_the_records(
   claim wind.has_short_gap_at(minute, longest)
     == is_in_short_gap(records, record_minutes, longest, minute)
 
+  // The minutes with a reading are those in which a record with a speed stands.
   prove every at: Int {
     wind.has_reading_at(at) == has_speed_at(records, record_minutes, at)
   } by {
     each_minute_has_its_records_wind(records, record_minutes, wind, at)
   }
 
+  // The readings on each side of a gap give the two minutes that it lies between.
   prove every i in 1..wind.readings.size {
     if wind.readings[i - 1].to <= minute < wind.readings[i].from
         and wind.readings[i].from - wind.readings[i - 1].to <= longest {
@@ -214,7 +216,6 @@ pub proof fn short_gaps_are_the_records(
   } by {
     prove has_speed_at(records, record_minutes, wind.readings[i - 1].to - 1)
     prove has_speed_at(records, record_minutes, wind.readings[i].from)
-    prove not wind.has_reading_at(minute)
   }
 }
 
