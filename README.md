@@ -23,8 +23,18 @@ truck  ferry              161:00    7:00     0:00            4.17               
 
 Times are hours and minutes. *Unknown* is time that gaps in the records leave undecided, and *percent
 closed* is a share of the rest. *In rush* is the closed time in rush hour, and *with ferry* is the
-closed time when the ferry was cancelled too. Many short gaps make *percent closed* too high, since
-each turns a whole calm period of open time unknown, but hardly any closed time.
+closed time when the ferry was cancelled too.
+
+**Many short gaps make *percent closed* too high,** since each turns a whole calm period of open time
+unknown, but hardly any closed time. To avoid that, set the plan's `short_gap_minutes`. A gap that
+lasts at most that long then counts towards the calm period, and doesn't start it again. At 10, one
+lost ten-minute record on a quiet day costs ten unknown minutes, and not 130 with a two-hour calm period.
+- A gap is an unbroken run of minutes in which no record with a speed stands, whether rows are absent
+  or their speed is empty. It's measured whole, even outside the study, and is only short if it lies
+  between two records with a speed. A record that just lacks a direction is no part of one.
+- The gap's own minutes are never open, and they still count against a year's cover.
+- A wait that began before the gap runs to its end, whether it's for a gale, a longer gap or an
+  undecided record. So the field only turns unknown time into open time, and closed time stays as it is.
 
 **A ferry log that's shorter than the study isn't scaled.** The ferry's hours and vehicles delayed,
 and *with ferry*, then cover less time than the bridge's figures, so the ferry looks better than it was.
@@ -32,7 +42,9 @@ For a fair comparison, use the `shared` rows of [`--report mean`](#the-mean-year
 
 The *longest* is the longest closure on record. It *may be longer* if it borders on unknown time or on
 an end of the study, or if any stretch of the study with no open minute is longer, even a wholly
-unknown one. In the list of closures, the mark only says what that one closure borders on.
+unknown one. This mark ignores `short_gap_minutes`, since a gale in a short gap would have closed the
+bridge for a calm period too. In the list of closures, the mark only says what that one closure
+borders on.
 
 `--report seasons` cuts the totals by season and rush hour, `--report closures` lists every closure,
 and `--csv` prints any report as CSV, with times in minutes. The exit code is 1 for a mistake in a
@@ -101,6 +113,7 @@ or the earliest of those, and *worst closed* is that time.
 | `ferry_period` | Optional days that the ferry's log covers, if they aren't the study's. Nothing outside them counts |
 | `year_first_month` | Optional month in which a year starts, as a whole number from 1 to 12. The default is 1 |
 | `min_recorded_percent` | Optional share of each season that a good year has on record, as a whole number from 1 to 100. The default is 90 |
+| `short_gap_minutes` | Optional length of the longest gap in the wind records that doesn't start the calm period again, under any policy. It's a whole number from 0 to 180, and the default is 0 |
 | `policies` | Each has a `name`, the `calm_minutes` needed before reopening, and limits for all `classes` |
 
 A class has a `limit` in m/s, and may have `sectors` whose own limits replace it. A sector runs
@@ -141,13 +154,13 @@ test "ten minutes of westerly gale close the bridge for forty" {
 
 ## What's proved
 The proofs start from the plan, records, traffic and cancellations as they were read, and end at the
-outcomes, years and means that the library returns. They're in src/laws.stet, src/year_laws.stet and
-the claims beside the code.
+outcomes, years and means that the library returns. They're in src/laws.stet, src/year_laws.stet,
+src/gap_laws.stet and the claims beside the code.
 
 **The spec's three rules** hold of those outcomes, for any records, limits and calm period:
 - The bridge never reopens until the full calm period has passed. A minute is open exactly when it
-  and the whole calm period before it have fresh records below the class's limit, so missing weather
-  never counts as open.
+  has a fresh record below the class's limit, and each minute of the calm period before it has one too
+  or is in a short gap. So missing weather never counts as open.
 - Open, closed and unknown minutes add up exactly to the study period. Each minute is counted once,
   under the season and kind of hour that the calendar gives it.
 - Lowering a wind limit, general or in a sector, never reduces a class's closed time, its vehicles
@@ -156,15 +169,21 @@ the claims beside the code.
 **Where records are missing:**
 - A speed of 99 m/s or more never closes the bridge. No `Record` can hold one, and every closed
   minute goes back to a record below 99 m/s that reached the class's limit.
-- If `may_have_longer_than` says no of the longest closure, nothing in the unknown time could have
-  made a longer one within the study, on the bridge or the ferry. That includes any wind in the
-  gaps, with the calm period after it. That the comparison prints this answer is only tested.
+- If an outcome's `may_hide_longer` says no, nothing in the unknown time could have made a longer
+  closure within the study, on the bridge or the ferry. That includes any wind in the gaps, short or
+  long, with the calm period after it. That the comparison prints this answer is only tested.
 - The ferry is unknown in exactly those minutes of the study that are outside its period, whatever
   its log lists.
 
+**Short gaps:**
+- The gaps that count as short are exactly those described above, and with 0 there are none.
+- No gap reopens the bridge within the calm period after a recorded wind at the limit.
+- Raising `short_gap_minutes` only turns unknown minutes into open ones. It never adds unknown time or
+  changes the closed time, in the study or in any year, and it never changes a year's cover.
+
 **Each step on the way:**
-- Every policy in the plan reaches the study with its own calm period, classes and sectors. The
-  ferry's log covers `ferry_period`, or else the whole study.
+- Every policy in the plan reaches the study with its own calm period, classes and sectors, and so
+  does `short_gap_minutes`. The ferry's log covers `ferry_period`, or else the whole study.
 - A minute has the wind of its latest record while that's fresh, and otherwise none. Records that
   have been read are refused exactly when two disagree about one minute.
 - A minute is closed exactly when the wind reached the limit in it, or within the calm period before.
@@ -179,7 +198,7 @@ the claims beside the code.
 - The closures are the unbroken runs of closed minutes, each listed once and in order. One may be
   longer exactly when it borders on unknown time or an end of the study. The longest closure is the
   first of the longest runs. It's called uncertain exactly when it may be longer itself, or a stretch
-  with no open minute is longer.
+  that would have no open minute with `short_gap_minutes` at 0 is longer.
 - The time with the ferry is the number of minutes in which both were closed.
 
 **The years and their mean:**
