@@ -155,12 +155,14 @@ test "ten minutes of westerly gale close the bridge for forty" {
 ## What's proved
 The proofs start from the plan, records, traffic and cancellations as they were read, and end at the
 outcomes, years and means that the library returns. They're in src/laws.stet, src/year_laws.stet,
-src/gap_laws.stet and the claims beside the code.
+src/gap_laws.stet and the claims beside the code. They take the calendar's days, hours, seasons and
+years as given, since those are [only tested](#whats-only-tested), as are reading and printing.
 
 **The spec's three rules** hold of those outcomes, for any records, limits and calm period:
-- The bridge never reopens until the full calm period has passed. A minute is open exactly when it
-  has a fresh record below the class's limit, and each minute of the calm period before it has one too
-  or is in a short gap. So missing weather never counts as open.
+- The bridge never reopens until the full calm period has passed. A minute is open exactly when its
+  recorded wind is below the class's limit, and so was the wind in each minute of the calm period
+  before it, apart from short gaps. A minute with no recorded wind is never open. But a short gap
+  counts towards the calm period, and can fill all of it.
 - Open, closed and unknown minutes add up exactly to the study period. Each minute is counted once,
   under the season and kind of hour that the calendar gives it.
 - Lowering a wind limit, general or in a sector, never reduces a class's closed time, its vehicles
@@ -169,9 +171,9 @@ src/gap_laws.stet and the claims beside the code.
 **Where records are missing:**
 - A speed of 99 m/s or more never closes the bridge. No `Record` can hold one, and every closed
   minute goes back to a record below 99 m/s that reached the class's limit.
-- If an outcome's `may_hide_longer` says no, nothing in the unknown time could have made a longer
-  closure within the study, on the bridge or the ferry. That includes any wind in the gaps, short or
-  long, with the calm period after it. That the comparison prints this answer is only tested.
+- If the comparison's *may be longer* (`may_hide_longer` in the library) says no, the missing records
+  can't hide a longer closure within the study, on the bridge or the ferry. That allows for a gale in
+  any gap, short or long, and the calm period after it.
 - The ferry is unknown in exactly those minutes of the study that are outside its period, whatever
   its log lists.
 
@@ -184,9 +186,11 @@ src/gap_laws.stet and the claims beside the code.
 **Each step on the way:**
 - Every policy in the plan reaches the study with its own calm period, classes and sectors, and so
   does `short_gap_minutes`. The ferry's log covers `ferry_period`, or else the whole study.
-- A minute has the wind of its latest record while that's fresh, and otherwise none. Records that
-  have been read are refused exactly when two disagree about one minute.
-- A minute is closed exactly when the wind reached the limit in it, or within the calm period before.
+- A minute has the wind of its latest record, if that's less than `record_minutes` old, and otherwise
+  none. Records that have been read are refused exactly when two disagree about one minute.
+- A minute is closed exactly when the recorded wind reached the limit in it, or within the calm period
+  before. Wind with no direction has to reach every direction's limit to close the bridge, and be
+  below them all to count as calm.
 - Within its period, the ferry is closed in a cancellation and otherwise open.
 - Each class gets an outcome under each policy and on any ferry, with its own limits and traffic,
   and there are no others. `compare` refuses a study exactly when two policies have one name, or a
@@ -195,10 +199,13 @@ src/gap_laws.stet and the claims beside the code.
 **The figures:**
 - Vehicles delayed are a sixtieth of the hour's traffic for each closed minute, by the hour and kind
   of day that the calendar gives it. The sum is exact, and is then rounded to the nearest vehicle.
-- The closures are the unbroken runs of closed minutes, each listed once and in order. One may be
-  longer exactly when it borders on unknown time or an end of the study. The longest closure is the
-  first of the longest runs. It's called uncertain exactly when it may be longer itself, or a stretch
-  that would have no open minute with `short_gap_minutes` at 0 is longer.
+- The closures are the unbroken runs of closed minutes, each listed once and in order.
+- The list marks a closure *may be longer* exactly when it borders on unknown time or an end of the
+  study. **With `short_gap_minutes` set, a no in the list is no promise:** a gale in a short gap could
+  still have made that closure longer.
+- The *longest* is the longest of the closures, or the first if several tie. The comparison marks it
+  *may be longer* exactly when the list does, or when there's a longer stretch with no open minute.
+  Those stretches are measured as if `short_gap_minutes` were 0.
 - The time with the ferry is the number of minutes in which both were closed.
 
 **The years and their mean:**
@@ -208,10 +215,10 @@ src/gap_laws.stet and the claims beside the code.
   the bridge's good years, or for `shared` all that are good for the ferry too.
 - Lowering a wind limit never reduces the closed time of any year or of the mean year, and never
   changes a year's cover. Nor does a longer calm period.
-- Cover and days hit follow the rules above, given the days and seasons that the calendar lists for a
-  year, and whether it calls the year whole.
-- Each mean is the exact sum of its years' figures, divided and rounded once. The worst year is the
-  first of those with the most closed time.
+- Cover and days hit follow the rules under [Each year](#each-year).
+- Each mean is the exact sum of its years' figures, divided and rounded once. That it starts from the
+  right figures is proved for closed time, unknown time and days hit, and only tested for the rest.
+- The worst year is the first of those with the most closed time.
 
 ## What's only tested
 - Reading the files, and main's passing them and `record_minutes` on to the library.
@@ -219,7 +226,8 @@ src/gap_laws.stet and the claims beside the code.
   minute has. That includes the plan's `rush_hours` and `extra_holidays`. Of the calendar, it's only
   proved that its hours and its years each cover the study with no gap or overlap.
 - When a year starts, its name, its days and whether it's whole.
-- A single year's vehicles delayed and time in rush, and that the mean has every row, in order.
+- A single year's vehicles delayed and time in rush, and so their means too.
+- That the mean uses each year's own count of closures, and has every row, in order.
 - The order of the outcomes, and which record or class a refusal names.
 - The printed reports, including *percent closed*, and adding up the seasons for *in rush*.
 
