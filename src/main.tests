@@ -625,19 +625,24 @@ fn write_wednesday(
 
 const light = "5,270"
 
+// Ten-minute records of light wind from 21:00 on the day before, but for these times on Wednesday.
+fn write_ten_minute_records(gales: [Str], lost: [Str]) {
+  var wind = "time,speed,direction\n"
+  for minute in 21 * 60..48 * 60 by 10 {
+    day = 9 + minute / 1440
+    time = "{(minute / 60 % 24).zero_pad(2)}:{(minute % 60).zero_pad(2)}"
+    if day == 10 and lost.has(time) { continue }
+    cells = if day == 10 and gales.has(time) { "25,270" } else { light }
+    wind.add("2024-01-{day.zero_pad(2)}T{time}+01:00,{cells}\n")
+  }
+
+  write_file("wind", wind)
+}
+
 test "one lost record on a quiet day costs ten minutes, under every policy" with scenarios {
   with_tool(() => {
     write_wednesday([], 10, [0, 30, 120], record_minutes: 10)
-
-    // The records start at 21:00 on the day before, and the one for 07:00 is lost.
-    var wind = "time,speed,direction\n"
-    for minute in 21 * 60..48 * 60 by 10 {
-      if minute == (24 + 7) * 60 { continue }
-      time = "{(minute / 60 % 24).zero_pad(2)}:{(minute % 60).zero_pad(2)}"
-      wind.add("2024-01-{(9 + minute / 1440).zero_pad(2)}T{time}+01:00,{light}\n")
-    }
-
-    write_file("wind", wind)
+    write_ten_minute_records(gales: [], lost: ["07:00"])
     expect rows("") == [
       "car,bridge (a),1430,0,10,0.00,0,0,,0,,",
       "car,bridge (b),1430,0,10,0.00,0,0,,0,,",
@@ -774,9 +779,35 @@ test "a record that's lost after a gale doesn't reopen the bridge, and may hide 
   with_tool(() => {
     write_wednesday(winds, 10, [120])
     expect rows("") == ["car,bridge (a),1260,180,0,12.50,1800,120,,1,180,yes"]
-
-    // In the list, the mark only says what the closure borders on.
     expect rows("--report closures")
-      == ["car,bridge (a),2024-01-10T06:00+01:00,2024-01-10T09:00+01:00,180,no"]
+      == ["car,bridge (a),2024-01-10T06:00+01:00,2024-01-10T09:00+01:00,180,yes"]
+  })
+}
+
+test "the list marks a closure that a gale in a short gap would have made longer" with scenarios {
+  with_tool(() => {
+    write_wednesday([], each(10, 0), [120], record_minutes: 10)
+    write_ten_minute_records(gales: ["06:50", "15:00"], lost: ["07:10"])
+    expect rows("--report closures") == [
+      "car,bridge (a),2024-01-10T06:50+01:00,2024-01-10T09:00+01:00,130,yes",
+      "car,bridge (a),2024-01-10T15:00+01:00,2024-01-10T17:10+01:00,130,no",
+    ]
+  })
+}
+
+test "a short gap puts a closure in doubt only if a gale there would reach past an end of it"
+    with scenarios {
+  with_tool(() => {
+    write_wednesday([], each(10, 0), [30], record_minutes: 10)
+    write_ten_minute_records(gales: ["03:00", "06:00", "12:00", "12:20", "18:00", "21:00"], lost: [
+      "02:20", "05:10", "12:10", "18:40", "21:50",
+    ])
+    expect rows("--report closures") == [
+      "car,bridge (a),2024-01-10T03:00+01:00,2024-01-10T03:40+01:00,40,yes",
+      "car,bridge (a),2024-01-10T06:00+01:00,2024-01-10T06:40+01:00,40,no",
+      "car,bridge (a),2024-01-10T12:00+01:00,2024-01-10T13:00+01:00,60,no",
+      "car,bridge (a),2024-01-10T18:00+01:00,2024-01-10T18:40+01:00,40,yes",
+      "car,bridge (a),2024-01-10T21:00+01:00,2024-01-10T21:40+01:00,40,no",
+    ]
   })
 }
