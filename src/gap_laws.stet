@@ -2,8 +2,8 @@
 import ./closures { Rule }
 import ./laws { is_named_for }
 import ./period { Period }
-import ./study { Outcome, Policy, Study }
-import ./timeline { Timeline }
+import ./study { ClosureList, Outcome, Policy, Study }
+import ./timeline { Closure, Timeline }
 import ./wind { Record, RecordMinutes, Wind }
 import ./year_laws
 import ./years { Annual, History, RatedYear }
@@ -91,6 +91,36 @@ pub proof fn no_gap_hides_a_longer_closure(
   prove every minute in study.calendar.period.from..study.calendar.period.to {
     if rule.closes(actual, minute) { not known.is_surely_open(study.wind, minute) }
   }
+}
+
+// If the list says that a closure can't be longer, it starts and ends in the very same minutes
+// whatever the wind did in any gap, short or long.
+pub proof fn no_gap_lengthens_a_certain_closure(
+  study: Study,
+  policy: Policy,
+  list: ClosureList,
+  closure: Closure,
+  rule: Rule,
+  actual: Wind,
+) {
+  require study.list_closures() returns lists and lists.has(list)
+  require list.closures.has(closure) and not closure.may_be_longer
+  require list.crossing == :bridge(policy.name)
+    and any own in study.policies { identical(own, policy) }
+  require policy.limits.get(list.vehicle_class) == rule.limits
+    and rule.calm_minutes == policy.calm_minutes
+  require every reading in study.wind.readings {
+    any real in actual.readings {
+      real.from == reading.from
+        and real.to == reading.to
+        and real.speed == reading.speed
+        and (reading.direction is none or real.direction == reading.direction)
+    }
+  }
+
+  claim every minute in closure.period.from..closure.period.to { rule.closes(actual, minute) }
+  claim not rule.closes(actual, closure.period.from - 1)
+  claim not rule.closes(actual, closure.period.to)
 }
 
 // The two outcomes are for one class and crossing, in studies that differ only in that the second

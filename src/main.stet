@@ -52,7 +52,7 @@ fn tabulate(study: Study, report: Report) -> Grid {
   match report {
     :comparison => reports.comparison(study.compare())
     :seasons => reports.seasons(study.compare())
-    :closures => reports.closures(study.compare())
+    :closures => reports.closures(study.list_closures())
     :years => reports.each_year(years.compare(study))
     :mean => reports.mean_year(means.compare(study))
   }

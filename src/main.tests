@@ -1,5 +1,6 @@
 // These tests run the real main on a simulated machine. Their figures were worked out by hand.
 import server/scenarios { CommandResult, read_file, run_command, write_file }
+import ./closures { ShortGapMinutes }
 import ./model
 import ./year_model
 
@@ -626,7 +627,7 @@ fn write_wednesday(
 const light = "5,270"
 
 // Ten-minute records of light wind from 21:00 on the day before, but for these times on Wednesday.
-fn write_ten_minute_records(gales: [Str], lost: [Str]) {
+fn write_ten_minute_records(gales: [Text], lost: [Text]) {
   var wind = "time,speed,direction\n"
   for minute in 21 * 60..48 * 60 by 10 {
     day = 9 + minute / 1440
@@ -809,5 +810,31 @@ test "a short gap puts a closure in doubt only if a gale there would reach past 
       "car,bridge (a),2024-01-10T18:00+01:00,2024-01-10T18:40+01:00,40,yes",
       "car,bridge (a),2024-01-10T21:00+01:00,2024-01-10T21:40+01:00,40,no",
     ]
+  })
+}
+
+// One of the ten-minute records from 06:00 to 09:50.
+type Morning = Int where 0 <= it < 24
+type CalmMinutes = Int where 0 <= it <= 60
+
+fn times_of(records: [Morning]) -> List<Text> {
+  records.map(record => "0{6 + record / 6}:{record % 6}0")
+}
+
+test "the list says no of just the closures that gales in the lost records would leave as they are" (
+  gales: List<Morning>,
+  lost: List<Morning>,
+  calm_minutes: CalmMinutes,
+  short_gap_minutes: ShortGapMinutes,
+) with scenarios {
+  with_tool(() => {
+    write_wednesday([], short_gap_minutes, [calm_minutes], record_minutes: 10)
+    write_ten_minute_records(gales: times_of(gales + lost), lost: [])
+    at_worst = rows("--report closures")
+
+    write_ten_minute_records(gales: times_of(gales), lost: times_of(lost))
+    for row in rows("--report closures") {
+      expect row.ends_with(",no") == at_worst.has(row.replace(",yes", ",no"))
+    }
   })
 }

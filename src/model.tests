@@ -268,7 +268,7 @@ fn Case.add_rows(
 
   var longest = 0, longest_cells = ","
   for (from, to) in closures {
-    may_be_longer = states.get(from - 1) != :open or states.get(to) != :open
+    may_be_longer = certain.get(from - 1) != :open or certain.get(to) != :open
     cells = "{to - from},{yes_or_no(may_be_longer)}"
     reports.closures.push("{name},{@local_time(from)},{@local_time(to)},{cells}")
     if to - from > longest {

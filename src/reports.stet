@@ -3,7 +3,7 @@ import ./calendar { Season }
 import ./grid { Cell, Column, Grid, Kind }
 import ./losses { Loss }
 import ./means { Average }
-import ./study { Outcome }
+import ./study { ClosureList, Outcome }
 import ./timeline { Tally }
 import ./years { History }
 
@@ -50,18 +50,19 @@ pub fn seasons(outcomes: [Outcome]) -> Grid {
 }
 
 // Every closure, in Norwegian time.
-pub fn closures(outcomes: [Outcome]) -> Grid {
+pub fn closures(lists: [ClosureList]) -> Grid {
   clocks = calendar.norway()
   var rows = List<List<Cell>>()
-  for outcome in outcomes {
-    for closure in outcome.timeline.closures() {
-      cells: List<Cell> = [
+  for list in lists {
+    for closure in list.closures {
+      rows.push([
+        :words(list.vehicle_class),
+        :words("{list.crossing}"),
         :words(clocks.format("%FT%H:%M%:z", calendar.moment_of(closure.period.from))),
         :words(clocks.format("%FT%H:%M%:z", calendar.moment_of(closure.period.to))),
         :time(closure.period.minutes()),
         yes_or_no(closure.may_be_longer),
-      ]
-      rows.push(name_cells(outcome) + cells)
+      ])
     }
   }
 

@@ -5,7 +5,7 @@ import ./closures { CalmMinutes, Rule, ShortGapMinutes }
 import ./ferry { FerryLog }
 import ./limits { Limits }
 import ./losses { Losses }
-import ./timeline { Timeline }
+import ./timeline { Closure, Timeline }
 import ./traffic { Traffic }
 import ./wind { Wind }
 
@@ -142,6 +142,32 @@ pub fn Study.compare(self) -> List<Outcome> {
   }
 
   outcomes
+}
+
+// One vehicle class's closures on one crossing.
+pub data ClosureList { crossing: Crossing, vehicle_class: Text, closures: List<Closure> }
+
+pub spec fn ClosureList.is_of(self, outcome: Outcome) -> Bool {
+  @crossing == outcome.crossing
+    and @vehicle_class == outcome.vehicle_class
+    and @closures == outcome.timeline.closures()
+}
+
+// The closures of each of the comparison's outcomes, in their order.
+pub fn Study.list_closures(self) -> List<ClosureList> {
+  claim if @compare() returns outcomes {
+    succeeds
+      and result.size == outcomes.size
+      and every i, list in result { list.is_of(outcomes[i]) }
+  } else {
+    fails
+  }
+
+  @compare().map(outcome => ClosureList {
+    crossing: outcome.crossing,
+    vehicle_class: outcome.vehicle_class,
+    closures: outcome.timeline.closures(),
+  })
 }
 
 pub spec fn Study.has_distinct_names(self) -> Bool {
