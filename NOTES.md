@@ -10,7 +10,7 @@ calm period to wait out". Are these three exceptions what the study group wants?
   missing direction leaves undecided, or at the start of the records runs to its end too. The ticket
   leaves those as they were, and otherwise losing a record would open the bridge sooner.
 - **The comparison's *may be longer*.** Rule 8 wins, so it still allows for a gale in a short gap,
-  with the calm period after it. It can say yes of a closure that the list of closures marks no.
+  with the calm period after it.
 
 ## Rules that must always hold
 1. The bridge never reopens until the full calm period has passed. A short gap counts towards that
@@ -31,6 +31,7 @@ calm period to wait out". Are these three exceptions what the study group wants?
 13. With `short_gap_minutes` at 0, or without it, no gap is short.
 14. Raising `short_gap_minutes` never adds unknown time.
 15. `short_gap_minutes` never changes a year's cover.
+16. When the list says that a closure can't be longer, no wind in any gap could have made it longer.
 
 ## Other rules
 - Wind exactly at the limit closes the bridge.

@@ -42,9 +42,9 @@ For a fair comparison, use the `shared` rows of [`--report mean`](#the-mean-year
 
 The *longest* is the longest closure on record. It *may be longer* if it borders on unknown time or on
 an end of the study, or if any stretch of the study with no open minute is longer, even a wholly
-unknown one. This mark ignores `short_gap_minutes`, since a gale in a short gap would have closed the
-bridge for a calm period too. In the list of closures, the mark only says what that one closure
-borders on.
+unknown one. In the list of closures, the mark only says what that one closure borders on. Both marks
+are as they would be with `short_gap_minutes` at 0, since a gale in a short gap would have closed the
+bridge for a calm period too.
 
 `--report seasons` cuts the totals by season and rush hour, `--report closures` lists every closure,
 and `--csv` prints any report as CSV, with times in minutes. The exit code is 1 for a mistake in a
@@ -134,8 +134,10 @@ Times need an offset, as in `2024-01-31T07:10Z` or `2024-01-31T08:10+01:00`.
 A speed of 99 m/s or more is refused, since loggers write 99 or 99.9 for a missing one.
 
 ## The library
-Only src/main.stet reads or prints. Build a `Study` and call `compare` (src/study.stet), or pass it
-to `years.compare` or `means.compare`. You can also use the steps by themselves, from a file in src/:
+Only src/main.stet reads or prints. Build a `Study` and call `compare` or `list_closures`
+(src/study.stet), or pass it to `years.compare` or `means.compare`. Take a closure's *may be longer*
+from `list_closures`, since a timeline's own mark doesn't allow for short gaps. You can also use the
+steps by themselves, from a file in src/:
 
 ```stet
 import ./closures { Rule }
@@ -154,9 +156,10 @@ test "ten minutes of westerly gale close the bridge for forty" {
 
 ## What's proved
 The proofs start from the plan, records, traffic and cancellations as they were read, and end at the
-outcomes, years and means that the library returns. They're in src/laws.stet, src/year_laws.stet,
-src/gap_laws.stet and the claims beside the code. They take the calendar's days, hours, seasons and
-years as given, since those are [only tested](#whats-only-tested), as are reading and printing.
+outcomes, lists, years and means that the library returns. They're in src/laws.stet,
+src/year_laws.stet, src/gap_laws.stet and the claims beside the code. They take the calendar's days,
+hours, seasons and years as given, since those are [only tested](#whats-only-tested), as are reading
+and printing.
 
 **The spec's three rules** hold of those outcomes, for any records, limits and calm period:
 - The bridge never reopens until the full calm period has passed. A minute is open exactly when its
@@ -174,6 +177,8 @@ years as given, since those are [only tested](#whats-only-tested), as are readin
 - If the comparison's *may be longer* (`may_hide_longer` in the library) says no, the missing records
   can't hide a longer closure within the study, on the bridge or the ferry. That allows for a gale in
   any gap, short or long, and the calm period after it.
+- If the list says no of one of the bridge's closures, it starts and ends in the same minutes whatever
+  the wind did in any gap.
 - The ferry is unknown in exactly those minutes of the study that are outside its period, whatever
   its log lists.
 
@@ -199,13 +204,12 @@ years as given, since those are [only tested](#whats-only-tested), as are readin
 **The figures:**
 - Vehicles delayed are a sixtieth of the hour's traffic for each closed minute, by the hour and kind
   of day that the calendar gives it. The sum is exact, and is then rounded to the nearest vehicle.
-- The closures are the unbroken runs of closed minutes, each listed once and in order.
+- The closures are the unbroken runs of the comparison's closed minutes, each listed once and in order.
 - The list marks a closure *may be longer* exactly when it borders on unknown time or an end of the
-  study. **With `short_gap_minutes` set, a no in the list is no promise:** a gale in a short gap could
-  still have made that closure longer.
+  study, with `short_gap_minutes` taken as 0.
 - The *longest* is the longest of the closures, or the first if several tie. The comparison marks it
-  *may be longer* exactly when the list does, or when there's a longer stretch with no open minute.
-  Those stretches are measured as if `short_gap_minutes` were 0.
+  *may be longer* exactly when it borders on unknown time or an end of the study, or when there's a
+  longer stretch with no open minute. Those stretches are measured as if `short_gap_minutes` were 0.
 - The time with the ferry is the number of minutes in which both were closed.
 
 **The years and their mean:**

@@ -83,14 +83,7 @@ pub proof fn no_gap_hides_a_longer_closure(
 
   prove study.is_under(policy, outcome) and study.has_figures(outcome)
 
-  spec known = study.rule_for(policy, rule.limits)
-  prove every minute: Int {
-    if known.sees_calm(study.wind, minute) { rule.sees_calm(actual, minute) }
-  }
-
-  prove every minute in study.calendar.period.from..study.calendar.period.to {
-    if rule.closes(actual, minute) { not known.is_surely_open(study.wind, minute) }
-  }
+  more_wind_changes_nothing_sure(study.rule_for(policy, rule.limits), study.wind, rule, actual)
 }
 
 // If the list says that a closure can't be longer, it starts and ends in the very same minutes
@@ -121,6 +114,88 @@ pub proof fn no_gap_lengthens_a_certain_closure(
   claim every minute in closure.period.from..closure.period.to { rule.closes(actual, minute) }
   claim not rule.closes(actual, closure.period.from - 1)
   claim not rule.closes(actual, closure.period.to)
+
+  // The list is of a study with no short gaps, in which an open minute is surely open.
+  spec wary = Study { ..study, short_gap_minutes: 0 }
+  spec known = wary.rule_for(policy, rule.limits)
+  if wary.compare() returns outcomes {
+    prove every outcome in outcomes {
+      if list.is_of(outcome) { lies_between_sure_minutes(closure, known, study.wind) }
+    } by {
+      certain_without_short_gaps(wary, policy, outcome, closure, known)
+    }
+  }
+
+  prove lies_between_sure_minutes(closure, known, study.wind)
+  more_wind_changes_nothing_sure(known, study.wind, rule, actual)
+}
+
+spec fn lies_between_sure_minutes(closure: Closure, rule: Rule, wind: Wind) -> Bool {
+  rule.is_surely_open(wind, closure.period.from - 1)
+    and rule.is_surely_open(wind, closure.period.to)
+    and every minute in closure.period.from..closure.period.to { rule.closes(wind, minute) }
+}
+
+proof fn certain_without_short_gaps(
+  study: Study,
+  policy: Policy,
+  outcome: Outcome,
+  closure: Closure,
+  rule: Rule,
+) {
+  require study.short_gap_minutes == 0
+  require study.is_under(policy, outcome) and study.has_figures(outcome)
+  require policy.limits.get(outcome.vehicle_class) is some(limits)
+    and rule == study.rule_for(policy, limits)
+  require outcome.timeline.has_closure(closure) and not closure.may_be_longer
+
+  claim lies_between_sure_minutes(closure, rule, study.wind)
+
+  outcome.timeline.unknown_outside(closure.period.from - 1)
+  outcome.timeline.unknown_outside(closure.period.to)
+}
+
+proof fn more_wind_changes_nothing_sure(known: Rule, wind: Wind, rule: Rule, actual: Wind) {
+  require known.limits == rule.limits and known.calm_minutes == rule.calm_minutes
+  require every reading in wind.readings {
+    any real in actual.readings {
+      real.from == reading.from
+        and real.to == reading.to
+        and real.speed == reading.speed
+        and (reading.direction is none or real.direction == reading.direction)
+    }
+  }
+
+  claim every minute: Int {
+    if known.closes(wind, minute) { rule.closes(actual, minute) }
+  }
+
+  claim every minute: Int {
+    if rule.closes(actual, minute) { not known.is_surely_open(wind, minute) }
+  } by {
+    // The latest minute of a real gale up to then wasn't on record as calm.
+    prove every gale in actual.readings {
+      if rule.limits.is_windy(gale) and gale.from <= minute {
+        not known.sees_calm(wind, min(minute, gale.to - 1))
+      }
+    }
+  }
+}
+
+// The list has just the minutes that the comparison counts as closed.
+pub proof fn list_has_the_comparisons_closed_minutes(
+  study: Study,
+  outcome: Outcome,
+  list: ClosureList,
+  minute: Int,
+) {
+  require study.compare() returns outcomes and outcomes.has(outcome)
+  require study.list_closures() returns lists and lists.has(list)
+  require list.crossing == outcome.crossing and list.vehicle_class == outcome.vehicle_class
+  require study.calendar.period.from <= minute < study.calendar.period.to
+
+  claim (outcome.timeline.state_at(minute) == :closed)
+    == any closure in list.closures { closure.period.from <= minute < closure.period.to }
 }
 
 // The two outcomes are for one class and crossing, in studies that differ only in that the second

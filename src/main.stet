@@ -48,7 +48,7 @@ fn load_study(options: Options) -> Study {
   given.study(wind, traffic, cancellations)
 }
 
-fn tabulate(study: Study, report: Report) -> Grid {
+fn tabulate(take study: Study, report: Report) -> Grid {
   match report {
     :comparison => reports.comparison(study.compare())
     :seasons => reports.seasons(study.compare())

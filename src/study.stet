@@ -153,9 +153,11 @@ pub spec fn ClosureList.is_of(self, outcome: Outcome) -> Bool {
     and @closures == outcome.timeline.closures()
 }
 
-// The closures of each of the comparison's outcomes, in their order.
-pub fn Study.list_closures(self) -> List<ClosureList> {
-  claim if @compare() returns outcomes {
+// The closures of each of the comparison's outcomes, in their order. They're marked as if no gap
+// were short, since a gale in one would have closed the bridge for a calm period that the outcome's
+// timeline shows as open. Short gaps change no closed minute.
+pub fn Study.list_closures(take self) -> List<ClosureList> {
+  claim if Study { ..old self, short_gap_minutes: 0 }.compare() returns outcomes {
     succeeds
       and result.size == outcomes.size
       and every i, list in result { list.is_of(outcomes[i]) }
@@ -163,7 +165,7 @@ pub fn Study.list_closures(self) -> List<ClosureList> {
     fails
   }
 
-  @compare().map(outcome => ClosureList {
+  Study { ..self, short_gap_minutes: 0 }.compare().map(outcome => ClosureList {
     crossing: outcome.crossing,
     vehicle_class: outcome.vehicle_class,
     closures: outcome.timeline.closures(),

@@ -116,7 +116,9 @@ pub fn Timeline.tally(self, part: Period) -> Tally {
   tally
 }
 
-// `may_be_longer` says that it borders on unknown time, or on an end of the timeline.
+// `may_be_longer` says that it borders on unknown time, or on an end of the timeline. A timeline
+// doesn't know of short gaps, so on a bridge that has them take the mark from
+// `Study.list_closures`.
 pub data Closure { period: Period, may_be_longer: Bool }
 
 pub spec fn Timeline.is_closed_throughout(self, from: Int, to: Int) -> Bool {
@@ -274,4 +276,10 @@ pub proof fn Timeline.counts_fill(self, from: Int, to: Int) {
   decreases to - from
 
   if from < to { @counts_fill(from, to - 1) }
+}
+
+pub proof fn Timeline.unknown_outside(self, minute: Int) {
+  claim @from <= minute < @to or @state_at(minute) == :unknown
+
+  span_of_state(@spans, minute)
 }
