@@ -838,3 +838,58 @@ test "the list says no of just the closures that gales in the lost records would
     }
   })
 }
+
+test "a speed that rounds to the limit closes the bridge" with scenarios {
+  winds: List<(Int, Str, Str)> = [
+    (9, "23:00", light),
+    (10, "02:00", "20.799999237060547,270"),
+    (10, "03:00", light),
+    (10, "05:00", "20.795,270"),
+    (10, "06:00", light),
+    (10, "08:00", "20.79499,270"),
+    (10, "09:00", light),
+    (10, "11:00", "20.8,270"),
+    (10, "12:00", light),
+  ]
+  with_tool(() => {
+    write_wednesday(winds, 0, [0], classes: `{"car": {"limit": 20.8}}`)
+    expect rows("--report closures") == [
+      "car,bridge (a),2024-01-10T02:00+01:00,2024-01-10T03:00+01:00,60,no",
+      "car,bridge (a),2024-01-10T05:00+01:00,2024-01-10T06:00+01:00,60,no",
+      "car,bridge (a),2024-01-10T11:00+01:00,2024-01-10T12:00+01:00,60,no",
+    ]
+  })
+}
+
+test "a speed that rounds to 99 is refused" with scenarios {
+  winds: List<(Int, Str, Str)> = [
+    (9, "23:00", light),
+    (10, "02:00", "98.994,270"),
+    (10, "03:00", "98.995,270"),
+  ]
+  with_tool(() => {
+    write_wednesday(winds, 0, [0])
+    expect run_command("plan wind traffic --csv") == CommandResult {
+      exit_code: 1,
+      stderr: "bridge-wind: wind: line 4: speed is '98.995', but has to be at least 0 and below "
+        + "99 m/s. Leave a missing speed empty\n",
+    }
+  })
+}
+
+test "a speed with a decimal comma is rounded, and a direction isn't" with scenarios {
+  classes = `{"car": {"limit": 25, "sectors": [{"from": 225, "to": 315, "limit": 20}]}}`
+  wind = `
+    time;speed;direction;note
+    2024-01-09T23:00+01:00;5;270;
+    2024-01-10T01:00-00:00;19,995;225;"gusty; ""steady"" later"
+    2024-01-10T03:00+01:00;22;224,999;
+    2024-01-10T04:00+01:00;5;270;
+    `
+  with_tool(() => {
+    write_wednesday([], 0, [0], classes: classes)
+    write_file("wind", wind)
+    expect rows("--report closures")
+      == ["car,bridge (a),2024-01-10T02:00+01:00,2024-01-10T03:00+01:00,60,no"]
+  })
+}
