@@ -123,3 +123,37 @@ test "three decimals are read wherever they can't be thousands" {
   expect flow_in(style, "0.125") == 0.12 and flow_in(style, "1234.567") == 1234.56
   expect flow_in(style, "1.2345") == 1.23
 }
+
+// Returns none if the table is refused.
+fn speed_in(style: Style, cell: Str) -> RecordedSpeed? {
+  text = "time,speed,direction\n1970-01-01T00:00Z,CELL,90\n".replace(",", style.separator)
+  wind = read_wind(text.replace("CELL", cell.replace(".", style.decimal_mark)), 10) catch _ {
+    return none
+  }
+
+  wind.readings[0].speed
+}
+
+type Units = Int where 0 <= it <= 99_00
+
+// Millionths of a metre per second, by which a speed is written too low or too high.
+type Noise = Int where -5000 <= it < 5000
+
+test "a speed is read as the nearest hundredth, a half up, and refused if that's 99" (
+  style: Style,
+  units: Units,
+  noise: Noise,
+  later_digits: u64?,
+) {
+  millionths = max(10_000 * units + noise, 0)
+  written = "{millionths / 1_000_000}.{(millionths % 1_000_000).zero_pad(6)}"
+    + (later_digits.map(digits => "{digits}") else "")
+  expect speed_in(style, written) == RecordedSpeed.of(Speed.units(units))
+}
+
+test "every speed that has been through a 32-bit float is read as it was measured" {
+  for units in 0..99_00 {
+    exported = F64(F32(F64(units) / 100.0)).to_fixed(15)
+    expect speed_in(:english, exported) == Speed.units(units)
+  }
+}
