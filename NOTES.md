@@ -47,18 +47,20 @@ calm period to wait out". Are these three exceptions what the study group wants?
 - A record has one speed, either mean wind or gusts, whichever the limits are set for.
 - A wind record applies from its time onward, as it would for an operator who has just received it.
 - Records may be in any order or repeated, but two that disagree about one minute are refused.
+  Their speeds are compared after rounding.
 - Records from before the study decide how it starts. Without them, its first calm period is unknown
   unless the wind closes the bridge.
 - A record with no direction closes the bridge if it reaches every direction's limit, is calm if it's
   below them all, and is otherwise a gap, but never a short one. A record with no speed is a gap.
-- A recorded speed that's negative or 99 m/s or more is refused, and so is a direction outside 0 to
+- A recorded speed that's negative, however slightly, is refused, and so is a direction outside 0 to
   360, since those are loggers' codes for missing data. 360 degrees is north.
 - A sector's edges are whole degrees, and one such as 22.5 is refused.
 - A limit outside 0 to 120 m/s is refused. So is traffic above a million vehicles an hour.
 - Times have to be on whole minutes, and a study's years from 1 to 9998. A calm period or a record
   lasts at most 10,000 years, which is `period.forever` in the library.
-- In a table, digits after the second decimal are dropped. A point is always a decimal mark, and so
-  is a comma unless commas separate the cells. A limit with more than two decimals is refused.
+- In a direction or in traffic, digits after the second decimal are dropped. In a table, a point is
+  always a decimal mark, and so is a comma unless commas separate the cells. A limit with more than
+  two decimals is refused.
 - Traffic that could have a mark between its thousands is refused: `1.200` unless commas separate the
   cells, and `1,200` unless semicolons do.
 - Winter is December to February, and each later season is the next three months.

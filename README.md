@@ -131,7 +131,9 @@ Times need an offset, as in `2024-01-31T07:10Z` or `2024-01-31T08:10+01:00`.
 | Traffic | `class`, `hour` from 0 to 23, and that hour's vehicles on a `workday` and a `holiday` |
 | Ferry | `from` and `to` of each cancellation |
 
-A speed of 99 m/s or more is refused, since loggers write 99 or 99.9 for a missing one.
+Each recorded speed is rounded once, to the nearest hundredth and a half up, so `20.799999237060547`
+and `20.795` both reach a limit of 20.8, and `20.79499` doesn't. A speed that rounds to 99 m/s or more
+is refused, since loggers write 99 or 99.9 for a missing one.
 
 ## The library
 Only src/main.stet reads or prints. Build a `Study` and call `compare` or `list_closures`

@@ -82,15 +82,21 @@ pub fn Row.minute(self, column: Str) -> Minute {
   moment.seconds() / 60
 }
 
-// Reads a number that isn't negative, as a count of hundredths. Any later digits are dropped, which
-// can't take a wind across a limit, since limits are in hundredths too.
-pub fn Row.hundredths(self, column: Str) -> Int? {
+// Reads a number that isn't negative, as a count of hundredths. Any later digits are dropped.
+pub fn Row.hundredths(self, column: Str) -> Int? { @thousandths(column).map(units => units / 10) }
+
+// The same, but rounded to the nearest hundredth, and a half up.
+pub fn Row.nearest_hundredths(self, column: Str) -> Int? {
+  @thousandths(column).map(units => units / 10 + Int(units % 10 >= 5))
+}
+
+fn Row.thousandths(self, column: Str) -> Int? {
   text = @cell(column)
   (whole, after_mark) = text.cut(if @separator != ',' and text.has(',') { ',' } else { '.' })
-  var units = try Int.of(try whole.parse_digits(10))?.checked_mul(100)
+  var units = try Int.of(try whole.parse_digits(10))?.checked_mul(1000)
   if after_mark is some(fraction) {
     if fraction.is_empty() or not fraction.bytes.all(byte => byte.is_digit()) { return none }
-    units = try units.checked_add(try fraction.first_bytes(2).pad_end(2, '0').to_int())
+    units = try units.checked_add(try fraction.first_bytes(3).pad_end(3, '0').to_int())
   }
 
   units

@@ -19,9 +19,10 @@ pub fn read_wind(text: Str, record_minutes: RecordMinutes) -> Wind {
   }
 }
 
+// An export may write 20.8 as 20.799999237060547, which has to reach a limit of 20.8.
 fn speed(row: Row) -> RecordedSpeed? {
   if row.cell("speed").is_empty() { return none }
-  if row.hundredths("speed") is some(units) and units < 99_00 { return Speed.units(units) }
+  if row.nearest_hundredths("speed") is some(units) and units < 99_00 { return Speed.units(units) }
   fail row.expected("speed", "at least 0 and below 99 m/s. Leave a missing speed empty")
 }
 

@@ -3,7 +3,7 @@ import ../wind { Reading }
 fn readings(rows: Str) -> List<Reading> { read_wind("time,speed,direction\n{rows}", 10).readings }
 
 test "wind rows become readings, and 360 degrees is north" {
-  expect readings("1970-01-01T00:10Z,7.5,360\n1970-01-01T00:00Z,98.999,247.5\n") == [
+  expect readings("1970-01-01T00:10Z,7.5,360\n1970-01-01T00:00Z,98.994,247.5\n") == [
     Reading { from: 0, to: 10, speed: 98.99, direction: 247 },
     Reading { from: 10, to: 20, speed: 7.5, direction: 0 },
   ]
@@ -28,7 +28,17 @@ test "an empty cell is a missing value" {
 }
 
 test "a logger's code for missing data isn't taken for wind" {
-  values = each("-999,90", "999.9,90", "120.01,90", "120,90", "99,90", "99,", "5,-3", "5,360.01")
+  values = each(
+    "-999,90",
+    "999.9,90",
+    "120.01,90",
+    "120,90",
+    "99,90",
+    "99,",
+    "98.999,90",
+    "5,-3",
+    "5,360.01",
+  )
   expect readings("1970-01-01T00:00Z,{values}\n") fails Invalid { .. }
 }
 
