@@ -893,3 +893,34 @@ test "a speed with a decimal comma is rounded, and a direction isn't" with scena
       == ["car,bridge (a),2024-01-10T02:00+01:00,2024-01-10T03:00+01:00,60,no"]
   })
 }
+
+const stray_quote =
+  "a cell holds a line break or has no closing quote. A stray quote may be the cause"
+
+test "ditto marks in a ferry log are refused, and don't swallow a cancellation" with scenarios {
+  ferry = `
+    from,to,reason
+    2024-01-10T01:00+01:00,2024-01-10T02:00+01:00,wind
+    2024-01-10T03:00+01:00,2024-01-10T04:00+01:00,"
+    2024-01-10T05:00+01:00,2024-01-10T06:00+01:00,"
+    `
+  with_tool(() => {
+    write_wednesday([(9, "23:00", light)], 0, [0])
+    write_file("ferry", ferry)
+    expect run_command("plan wind traffic --ferry ferry --csv")
+      == CommandResult { exit_code: 1, stderr: "bridge-wind: ferry: line 3: {stray_quote}\n" }
+  })
+}
+
+test "a line break is refused in any table, in its header or in an ignored column" with scenarios {
+  (name, text) = each(("wind", wind_text), ("traffic", traffic_text()), ("ferry", ferry_text))
+  line = each(1, 2)
+  note = each("\"a\nb\"", "\"a\r\nb\"", "\"a\rb\"")
+  with_tool(() => {
+    var lines = text.lines().map(row => "{row},")
+    lines[line - 1].add(note)
+    write_file(name, lines.join("\n"))
+    expect run_command("plan wind traffic --ferry ferry")
+      == CommandResult { exit_code: 1, stderr: "bridge-wind: {name}: line {line}: {stray_quote}\n" }
+  })
+}
