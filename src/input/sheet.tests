@@ -71,3 +71,57 @@ test "among tabs, a column whose name is another separator is ignored too" {
 
   expect found == ["1 2"]
 }
+
+// What a person might type in an ignored column.
+table Note | text: Str                | is_stray: Bool {
+  empty    | ""                       | false
+  plain    | "wind"                   | false
+  quoted   | `"gusty, ""steady"" ;|"` | false
+  ditto    | `"`                      | true
+  unclosed | `"gusty`                 | true
+}
+
+test "each row is read, or the first with a stray quote is named" (
+  heading: Note,
+  rows: List<(Note, Bool)>,
+  has_crlf: Bool,
+) {
+  separator = each(",", ";", "\t", "|")
+  var lines = List<Text>(), written = List<Int?>(), stray_lines = List<Int>()
+  for index, (note, follows_blank_line) in [(heading, false)] + rows {
+    if follows_blank_line { lines.push("") }
+    lines.push("{if index == 0 { "n" } else { "{index}" }}{separator}{note.text}")
+    if index > 0 { written.push(100 * index) }
+    if note.is_stray { stray_lines.push(lines.size) }
+  }
+
+  text = lines.join(if has_crlf { "\r\n" } else { "\n" })
+  if stray_lines.first() is some(line) {
+    expect numbers(text) fails Invalid {
+      message: "line {line}: a cell holds a line break or has no closing quote. "
+        + "A stray quote may be the cause",
+    }
+  } else {
+    expect numbers(text) == written
+  }
+}
+
+table Piece | text: Str {
+  quote     | "\""
+  lf        | "\n"
+  cr        | "\r"
+  comma     | ","
+  letter    | "a"
+}
+
+test "each line of any table is a row of its own, unless it's blank or the file is refused" (
+  cells: List<List<Piece>>,
+  is_quoted: Bool,
+) {
+  quote = if is_quoted { "\"" } else { "" }
+  rows = cells.map(pieces => "1,{quote}{pieces.map(piece => piece.text).join("")}{quote}\n")
+  text = "n,note\n{rows.join("")}"
+  found = numbers(text) catch _ { return }
+  lines = text.replace("\r", "\n").lines()
+  expect 1 + found.size == lines.count(line => not line.is_empty())
+}
