@@ -32,6 +32,7 @@ calm period to wait out". Are these three exceptions what the study group wants?
 14. Raising `short_gap_minutes` never adds unknown time.
 15. `short_gap_minutes` never changes a year's cover.
 16. When the list says that a closure can't be longer, no wind in any gap could have made it longer.
+17. Each line of a table is a row of its own, unless it's blank or the file is refused.
 
 ## Other rules
 - Wind exactly at the limit closes the bridge.
@@ -61,6 +62,7 @@ calm period to wait out". Are these three exceptions what the study group wants?
 - In a direction or in traffic, digits after the second decimal are dropped. In a table, a point is
   always a decimal mark, and so is a comma unless commas separate the cells. A limit with more than
   two decimals is refused.
+- A line break in a cell is an LF or a CR, even a CR by itself.
 - Traffic that could have a mark between its thousands is refused: `1.200` unless commas separate the
   cells, and `1,200` unless semicolons do.
 - Winter is December to February, and each later season is the next three months.

@@ -123,6 +123,11 @@ degrees. If `from` comes to 360, write 0.
 
 **The tables** are CSV with a header, separated by commas, semicolons, tabs or bars. Other columns
 are ignored. A file that isn't UTF-8 is read as Latin-1, which gets Excel's æ, ø and å right.
+
+Each line that isn't blank is a row of its own. A cell may be quoted, but one that holds a line break
+is refused, even in the header or an ignored column. The refusal names the line on which its row
+starts. The usual cause is a stray quote, such as a ditto mark, which would swallow the rows below it.
+
 Times need an offset, as in `2024-01-31T07:10Z` or `2024-01-31T08:10+01:00`.
 
 | Table | Columns |

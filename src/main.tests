@@ -241,6 +241,14 @@ type Separator = Mark where it is :comma | :semicolon | :tab | :bar
 type Encoding = utf8 | utf8_with_bom | windows_1252 | windows_1252_after_bom
 data OtherColumn { position: u8, name: List<Mark>, cell: List<Mark> }
 
+fn OtherColumn.on_one_line(self) -> OtherColumn {
+  OtherColumn {
+    position: @position,
+    name: @name.filter(mark => mark != :newline),
+    cell: @cell.filter(mark => mark != :newline),
+  }
+}
+
 fn in_windows_1252(text: Str) -> List<u8> { text.char_list().map(letter => u8(Int(letter))) }
 
 // Writes the ferry's log as a spreadsheet would, with other columns around its own.
@@ -264,12 +272,20 @@ fn ferry_with(others: [OtherColumn], separator: Separator, encoding: Encoding) -
   }
 }
 
-test "other columns make no difference, whatever is in them" (
+test "other columns make no difference, unless they hold a line break" (
   others: List<OtherColumn>,
   separator: Separator,
   encoding: Encoding,
 ) with scenarios {
-  with_tool(() => expect_same_ferry(ferry_with(others, separator, encoding)))
+  with_tool(() => {
+    expect_same_ferry(ferry_with(others.map(other => other.on_one_line()), separator, encoding))
+    if others.all(other => other == other.on_one_line()) { return }
+
+    line = if others.any(other => other.name.has(:newline)) { 1 } else { 2 }
+    write_file("other", ferry_with(others, separator, encoding))
+    expect run_command("plan wind traffic --ferry other")
+      == CommandResult { exit_code: 1, stderr: "bridge-wind: other: line {line}: {stray_quote}\n" }
+  })
 }
 
 test "a class in Windows-1252 is the plan's class in UTF-8" with scenarios {

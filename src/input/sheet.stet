@@ -31,7 +31,7 @@ pub fn each_row(text: Str, columns: [Str], visit: fn(Row) fails Invalid) {
       }
     }
 
-    while row.reader.next() {
+    while next_line(edit row.reader) {
       // A decimal comma among commas would otherwise move the later cells into the wrong columns.
       if row.reader.row.size != row.names.size {
         fail csv.ParseError { line: row.reader.line, kind: :wrong_cell_count }
@@ -44,9 +44,31 @@ pub fn each_row(text: Str, columns: [Str], visit: fn(Row) fails Invalid) {
   }
 }
 
+// Reads the next row, which has to end on the line that it starts on. CSV lets a quoted cell run
+// on, so a ditto mark would otherwise swallow the rows up to the next one.
+fn next_line(edit reader: csv.Reader) -> Bool {
+  has_row = reader.next() catch e {
+    if e.kind == :unclosed_quote or e.line > reader.line { fail stray_quote(reader.line) }
+    fail e
+  }
+
+  if has_row and reader.row.any(cell => cell.has('\n') or cell.has('\r')) {
+    fail stray_quote(reader.line)
+  }
+
+  has_row
+}
+
+fn stray_quote(line: Int) -> Invalid {
+  Invalid {
+    message: "line {line}: a cell holds a line break or has no closing quote. "
+      + "A stray quote may be the cause",
+  }
+}
+
 fn header(text: Str, separator: csv.Separator) -> Row {
   var reader = csv.reader(text, separator)
-  names: List<Text> = if reader.next() {
+  names: List<Text> = if next_line(edit reader) {
     reader.row.map(name => name.trim().lower_ascii())
   } else {
     []
@@ -56,8 +78,9 @@ fn header(text: Str, separator: csv.Separator) -> Row {
 }
 
 // With the wrong separator, the header may not be valid CSV, which ranks below finding no column.
+// One that runs past its line is refused at once, since no separator would mend that.
 fn columns_found(text: Str, separator: csv.Separator, columns: [Str]) -> Int {
-  row = header(text, separator) catch _ { return -1 }
+  row = header(text, separator) catch csv.ParseError(_) { return -1 }
   columns.count(column => row.names.has(column))
 }
 

@@ -125,3 +125,10 @@ test "each line of any table is a row of its own, unless it's blank or the file 
   lines = text.replace("\r", "\n").lines()
   expect 1 + found.size == lines.count(line => not line.is_empty())
 }
+
+test "a mistake within one line isn't blamed on a line break" {
+  (cell, kind) = each((`a"`, csv.ErrorKind.bare_quote), (`"a"b`, csv.ErrorKind.text_after_quote))
+  expect numbers("n,m\n1,2\n\n3,{cell}\n") fails Invalid {
+    message: "{csv.ParseError { line: 4, kind }}",
+  }
+}
