@@ -940,3 +940,35 @@ test "a line break is refused in any table, in its header or in an ignored colum
       == CommandResult { exit_code: 1, stderr: "bridge-wind: {name}: line {line}: {stray_quote}\n" }
   })
 }
+
+const not_behind_utc = "a single time, with an offset that isn't behind UTC"
+
+test "a stretch of time isn't taken for a time with an offset" with scenarios {
+  with_tool(() => {
+    write_wednesday([], 0, [0])
+    write_file(
+      "wind",
+      "time,speed,direction\n2024-01-09T23:00+01:00,5,270\n2024-01-10 07:00-07:10,25,270\n",
+    )
+    expect run_command("plan wind traffic --csv") == CommandResult {
+      exit_code: 1,
+      stderr: "bridge-wind: wind: line 3: time is '2024-01-10 07:00-07:10', but has to be "
+        + "{not_behind_utc}\n",
+    }
+  })
+}
+
+test "neither end of a cancellation may be behind UTC" with scenarios {
+  (row, cell) = each(
+    ("2024-01-10T01:00+01:00,2024-01-10T02:00-01:00", "to is '2024-01-10T02:00-01:00'"),
+    ("2024-01-10T01:00-01:00,2024-01-10T05:00+01:00", "from is '2024-01-10T01:00-01:00'"),
+  )
+  with_tool(() => {
+    write_wednesday([(9, "23:00", light)], 0, [0])
+    write_file("ferry", "from,to\n{row}\n")
+    expect run_command("plan wind traffic --ferry ferry --csv") == CommandResult {
+      exit_code: 1,
+      stderr: "bridge-wind: ferry: line 2: {cell}, but has to be {not_behind_utc}\n",
+    }
+  })
+}
