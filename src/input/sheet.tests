@@ -132,3 +132,32 @@ test "a mistake within one line isn't blamed on a line break" {
     message: "{csv.ParseError { line: 4, kind }}",
   }
 }
+
+type MinuteOfDay = Int where 0 <= it < 1440
+
+// The ways of writing a time of day, or an offset.
+table Notation | date: Str     | colon: Str | has_minutes: Bool {
+  extended     | "1970-01-01T" | ":"        | true
+  spaced       | "1970-01-01 " | ":"        | true
+  basic        | "19700101T"   | ""         | true
+  hours        | "1970-01-01 " | ""         | false
+}
+
+fn Notation.write(self, minutes: Int) -> Text {
+  (minutes / 60).zero_pad(2)
+    + if @has_minutes { "{@colon}{(minutes % 60).zero_pad(2)}" } else { "" }
+}
+
+test "a time is read at its offset, unless that's behind UTC and so could end a stretch" (
+  notation: Notation,
+  times: (MinuteOfDay, MinuteOfDay),
+) {
+  step = if notation.has_minutes { 1 } else { 60 }
+  (clock, offset) = (times.0 / step * step, times.1 / step * step)
+  start = "{notation.date}{notation.write(clock)}"
+  expect minute("{start}+{notation.write(offset)}") == clock - offset
+  expect minute("{start}-{notation.write(0)}") == clock
+  if offset > 0 {
+    expect minute("{start}-{notation.write(offset)}") fails Invalid { .. }
+  }
+}
