@@ -128,7 +128,9 @@ Each line that isn't blank is a row of its own. A cell may be quoted, but one th
 is refused, even in the header or an ignored column. The refusal names the line on which its row
 starts. The usual cause is a stray quote, such as a ditto mark, which would swallow the rows below it.
 
-Times need an offset, as in `2024-01-31T07:10Z` or `2024-01-31T08:10+01:00`.
+Times need an offset, as in `2024-01-31T07:10Z` or `2024-01-31T08:10+01:00`. An offset behind UTC is
+refused, since a stretch of time such as `07:00-07:10` looks like one. `-00:00` is UTC, so a stretch
+that ends at midnight, such as `23:50-00:00`, is still read as a time.
 
 | Table | Columns |
 |-|-|

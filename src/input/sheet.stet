@@ -99,8 +99,15 @@ pub fn Row.expected(self, column: Str, what: Str) -> Invalid {
 // The offset is required because weather is usually logged in UTC and ferries in local time, so a
 // guess would move closures into or out of rush hour.
 pub fn Row.minute(self, column: Str) -> Minute {
-  moment = zone.parse_iso8601(@cell(column))?.moment()
+  parsed = zone.parse_iso8601(@cell(column))
+  moment = parsed?.moment()
     else fail @expected(column, "a time with its offset, such as 2024-01-31T08:10+01:00")
+
+  // Norway is never behind UTC, and a stretch such as 07:00-07:10 reads as if it were.
+  if parsed?.offset is some(seconds) and seconds < 0 {
+    fail @expected(column, "a single time, with an offset that isn't behind UTC")
+  }
+
   if moment.micros() % 60_000_000 != 0 { fail @expected(column, "on a whole minute") }
   moment.seconds() / 60
 }

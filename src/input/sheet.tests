@@ -33,7 +33,7 @@ test "a file that isn't the expected table is refused" {
 }
 
 test "a time outside the years 0 to 9999 is refused" {
-  cell = each("0000-01-01T00:00+00:01", "9999-12-31T23:59-00:02")
+  cell = each("0000-01-01T00:00+00:01", "9999-12-31T23:59-00:02", "9999-12-31T24:00Z")
   expect minute(cell) fails Invalid { .. }
 }
 
