@@ -83,3 +83,35 @@ test "a day is hit once however many closures it has, and never by unknown time"
   ])
   expect figures(study) == [(2, 2, 1)]
 }
+
+// Keeps the part of a study that starts and ends this many minutes from its own ends.
+fn cut(study: Study, from_start: Int, from_end: Int) -> Study {
+  all = study.calendar.period
+  part = Period { from: all.from + from_start, to: all.to - from_end }
+  Study { ..study, calendar: study.calendar.during(part) }
+}
+
+test "a study may end at noon, or lack just a minute of a year" {
+  study = study_of("2023-01-01", "2024-12-31", [
+    ("2023-01-10T06:00+01:00", 25),
+    ("2023-01-10T08:00+01:00", 5),
+  ])
+  (from_start, from_end, first, last) = each(
+    (0, 720, Cover.good, Cover.part),
+    (0, 1, Cover.good, Cover.part),
+    (1, 0, Cover.part, Cover.good),
+  )
+  years = compare(cut(study, from_start, from_end))[0].years
+  expect years.map(year => (year.cover, year.losses.total().minutes.closed))
+    == [(first, 120), (last, 0)]
+}
+
+test "a cut day counts only its minutes within the study" {
+  study = study_of("2023-01-10", "2023-01-11", [
+    ("2023-01-10T06:00+01:00", 25),
+    ("2023-01-10T12:00+01:00", 5),
+    ("2023-01-11T12:00+01:00", 25),
+  ])
+  expect figures(cut(study, 720, 720)) == [(0, 0, 0)]
+  expect figures(cut(study, 719, 719)) == [(2, 2, 2)]
+}
