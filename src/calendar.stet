@@ -124,6 +124,11 @@ pub data Year { name: Text, period: Period, is_whole: Bool, days: List<Day> }
 pub fn Calendar.years(self, first_month: time.Month) -> List<Year> {
   claim fill(result.map(year => year.period), @period.from, @period.to)
 
+  // So no day reaches outside the study, wherever that starts and ends.
+  claim every year in result {
+    fill(year.days.map(day => day.period), year.period.from, year.period.to)
+  }
+
   clocks = norway()
   var years = List<Year>(), now = @period.from
   while now < @period.to {
@@ -154,6 +159,8 @@ pub fn Calendar.years(self, first_month: time.Month) -> List<Year> {
 }
 
 fn days_in(clocks: Zone, period: Period) -> List<Day> {
+  claim fill(result.map(day => day.period), period.from, period.to)
+
   var days = List<Day>(), now = period.from
   while now < period.to {
     date = clocks.to_local(moment_of(now)).date

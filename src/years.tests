@@ -1,4 +1,6 @@
+import ./ferry { FerryLog }
 import ./samples { cancelled, days, study_of }
+import ./wind { Record, RecordedSpeed, Wind }
 
 fn covers(study: Study) -> List<Cover> { rate(study).map(rated => rated.bridge) }
 
@@ -114,4 +116,52 @@ test "a cut day counts only its minutes within the study" {
   ])
   expect figures(cut(study, 720, 720)) == [(0, 0, 0)]
   expect figures(cut(study, 719, 719)) == [(2, 2, 2)]
+}
+
+// A minute of the first three days, which pass a new year, a change of the clocks or both.
+type Early = Int where 0 <= it <= 3 * 1440
+
+test "wherever a study starts and ends, its years add up to its comparison" (
+  ends: (Early, Early),
+  winds: Map<Early, RecordedSpeed?>,
+  cancellation: (Early, Early),
+) {
+  (first_day, last_day, first_month) = each(
+    ("2022-12-31", "2023-01-03", 1),
+    ("2024-03-30", "2024-04-02", 4),
+    ("2021-10-30", "2021-11-02", 11),
+    ("1894-12-31", "1895-01-03", 1),
+  )
+  var study = study_of(first_day, last_day)
+  all = study.calendar.period
+  records = winds.map((at, speed) => Record { at: all.from + at, speed, direction: 270 })
+  study.wind = Wind.new(records, 600)
+  study.ferry = FerryLog { kept: all, cancellations: [between(all.from, cancellation)] }
+  study.year_first_month = first_month
+  study.calendar = study.calendar.during(between(all.from, ends))
+
+  clocks = calendar.norway()
+  for history in compare(study) {
+    (outcome, years) = (history.outcome, history.years)
+    total = outcome.losses.total()
+    for state in State.all {
+      expect years.sum(year => year.losses.total().minutes.minutes(state))
+        == total.minutes.minutes(state)
+    }
+
+    closures = outcome.timeline.closures()
+    dates_hit = Set.of(closures.flat_map(closure => List.filled_by(closure.period.minutes(), at => {
+      clocks.to_local(calendar.moment_of(closure.period.from + at)).date
+    })))
+
+    expect years.sum(year => year.losses.total().delayed_parts) == total.delayed_parts
+    expect years.sum(year => year.losses.closed_in_rush()) == outcome.losses.closed_in_rush()
+    expect years.sum(year => year.closures) == closures.size
+    expect years.sum(year => year.days_hit) == dates_hit.size
+    expect years.all(year => year.cover == :part)
+  }
+}
+
+fn between(start: Minute, ends: (Early, Early)) -> Period {
+  Period { from: start + min(ends.0, ends.1), to: start + max(ends.0, ends.1) }
 }
