@@ -24,8 +24,8 @@ calm period to wait out". Are these three exceptions what the study group wants?
 8. When the comparison says that the longest closure can't be longer, nothing that happened in the
    unknown time could have made a longer one within the study.
 9. No minute outside the ferry's period counts as open or closed for the ferry.
-10. The years' open, closed and unknown minutes, and their closures, add up exactly to the
-    comparison's.
+10. Wherever a study starts and ends, its years' open, closed and unknown minutes, and their
+    closures, add up exactly to the comparison's.
 11. All rows on one basis average the very same years, and never a part or thin one.
 12. Lowering a wind limit never reduces the closed time of any year, or of the mean year.
 13. With `short_gap_minutes` at 0, or without it, no gap is short.
@@ -89,9 +89,9 @@ calm period to wait out". Are these three exceptions what the study group wants?
   leading zeros, so a study from the year 1 may start in `0/1`.
 - A closure's minutes go to the years that they fall in, but it's counted once, in the year of its
   first minute in the study. So a year can have closed time and no closures.
-- A year is `part` if any day of it is outside the study, and otherwise `thin` if any season's months
-  in it have less than `min_recorded_percent` of their minutes on record. Those are the minutes that
-  really passed, so summer time takes an hour from spring and gives it to autumn.
+- A year is `part` if any minute of it is outside the study, and otherwise `thin` if any season's
+  months in it have less than `min_recorded_percent` of their minutes on record. Those are the minutes
+  that really passed, so summer time takes an hour from spring and gives it to autumn.
 - The bridge's cover depends on the wind records alone, and never on a policy or a class.
 - A mean is the exact sum over its years, divided by their number and rounded once, a half up. So the
   mean of vehicles delayed may differ from the mean of the years' printed figures.

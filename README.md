@@ -71,10 +71,11 @@ to 7 to keep each winter whole, in a year that's named like `2023/2024`.
 The familiar figures are for the study's minutes in that year. Wind records and calm periods run on
 into the next year. A closure's minutes go to the years that they fall in, but it's counted among
 *closures* once, in the year of its first minute in the study. *Days hit* are the Norwegian calendar
-days with at least one closed minute.
+days with at least one closed minute. A caller of the library can start or end a study at any minute,
+with `Calendar.during`, and a day that's cut then counts only its minutes within the study.
 
 *Cover* says whether a year can be trusted:
-- `part` if any day of it is outside the study.
+- `part` if any minute of it is outside the study.
 - Otherwise `thin` if any season has less than `min_recorded_percent` of its minutes on record. A
   season is its months within that year, so 2023's winter is January, February and December 2023.
 - Otherwise `good`.
@@ -237,8 +238,8 @@ and printing.
 - Reading the files, and main's passing them and `record_minutes` on to the library.
 - When the study's days start and end, and which clock hour, season, kind of day and rush hour each
   minute has. That includes the plan's `rush_hours` and `extra_holidays`. Of the calendar, it's only
-  proved that its hours and its years each cover the study with no gap or overlap.
-- When a year starts, its name, its days and whether it's whole.
+  proved that its hours, its days and its years each cover the study with no gap or overlap.
+- When a year starts, its name and whether it's whole.
 - A single year's vehicles delayed and time in rush, and so their means too.
 - That the mean uses each year's own count of closures, and has every row, in order.
 - The order of the outcomes, and which record or class a refusal names.

@@ -115,9 +115,10 @@ pub fn Calendar.during(self, period: Period) -> Calendar {
   Calendar { period, slots }
 }
 
+// As much of a day as is in the study.
 pub data Day { period: Period, season: Season }
 
-// As much of a year as is in the study. `is_whole` says that no day of it is left out.
+// As much of a year as is in the study. `is_whole` says that no minute of it is left out.
 pub data Year { name: Text, period: Period, is_whole: Bool, days: List<Day> }
 
 // The years that the study touches, in order. Each starts on the first day of `first_month`.
@@ -163,8 +164,12 @@ fn days_in(clocks: Zone, period: Period) -> List<Day> {
 
   var days = List<Day>(), now = period.from
   while now < period.to {
+    invariant period.from <= now <= period.to
+    invariant fill(days.map(day => day.period), period.from, now)
+
     date = clocks.to_local(moment_of(now)).date
-    next = first_minute(clocks, date.plus_days(1) else panic("the last year is before 9999"))
+    midnight = first_minute(clocks, date.plus_days(1) else panic("the last year is before 9999"))
+    next = min(midnight, period.to)
     days.push(Day { period: Period { from: now, to: next }, season: season_of(date.month) })
     now = next
   }
