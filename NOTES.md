@@ -1,16 +1,7 @@
 # Notes
 
 ## Open questions
-The ticket for `short_gap_minutes` opens the bridge at the calm record that ends a short gap, "with no
-calm period to wait out". Are these three exceptions what the study group wants?
-- **A gale just before the gap.** Rule 1 wins, so the gale's calm period runs to its end. If a gale
-  ends at 07:00 and the 07:10 record is lost, a calm period of 120 minutes ends at 09:00, and not at
-  07:20. The gap counts towards it.
-- **Other unknown wind just before the gap.** The wait after a longer gap, after a record that its
-  missing direction leaves undecided, or at the start of the records runs to its end too. The ticket
-  leaves those as they were, and otherwise losing a record would open the bridge sooner.
-- **The comparison's *may be longer*.** Rule 8 wins, so it still allows for a gale in a short gap,
-  with the calm period after it.
+None.
 
 ## Rules that must always hold
 1. The bridge never reopens until the full calm period has passed. A short gap counts towards that

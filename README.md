@@ -23,7 +23,7 @@ truck  ferry              161:00    7:00     0:00            4.17               
 
 Times are hours and minutes. *Unknown* is time that gaps in the records leave undecided, and *percent
 closed* is a share of the rest. *In rush* is the closed time in rush hour, and *with ferry* is the
-closed time when the ferry was cancelled too.
+time that's known to be closed on both the bridge and the ferry.
 
 **Many short gaps make *percent closed* too high,** since each turns a whole calm period of open time
 unknown, but hardly any closed time. To avoid that, set the plan's `short_gap_minutes`. A gap that
@@ -35,6 +35,7 @@ lost ten-minute record on a quiet day costs ten unknown minutes, and not 130 wit
 - The gap's own minutes are never open, and they still count against a year's cover.
 - A wait that began before the gap runs to its end, whether it's for a gale, a longer gap or an
   undecided record. So the field only turns unknown time into open time, and closed time stays as it is.
+- A short gap may fill a whole calm period.
 
 **A ferry log that's shorter than the study isn't scaled.** The ferry's hours and vehicles delayed,
 and *with ferry*, then cover less time than the bridge's figures, so the ferry looks better than it was.
@@ -143,6 +144,15 @@ Each recorded speed is rounded once, to the nearest hundredth and a half up, so 
 and `20.795` both reach a limit of 20.8, and `20.79499` doesn't. A speed that rounds to 99 m/s or more
 is refused, since loggers write 99 or 99.9 for a missing one.
 
+### What to watch for
+- **Without `ferry_period`, years that were never logged count as free of cancellations.** Set it
+  whenever the log covers less than the study.
+- **Records whose interval changed are best studied one period at a time.** The plan has one
+  `record_minutes`. If it's too short, the older records leave gaps, and if it's too long, lost rows
+  among the newer ones go unnoticed.
+- **Traffic of `1.200` between commas, or `1,200` between semicolons, is 1.2.** Write 1200 with no mark.
+- **A file that's cut off in its last cell may go unnoticed,** as when a direction of 270 becomes 27.
+
 ## The library
 Only src/main.stet reads or prints. Build a `Study` and call `compare` or `list_closures`
 (src/study.stet), or pass it to `years.compare` or `means.compare`. Take a closure's *may be longer*
@@ -235,7 +245,9 @@ and printing.
 - The worst year is the first of those with the most closed time.
 
 ## What's only tested
-- Reading the files, and main's passing them and `record_minutes` on to the library.
+- Reading the files, and main's passing them and `record_minutes` on to the library. That includes
+  rounding speeds, refusing offsets behind UTC, and that each line of a table is a row of its own.
+- That the years answer, and don't panic, wherever a study starts and ends.
 - When the study's days start and end, and which clock hour, season, kind of day and rush hour each
   minute has. That includes the plan's `rush_hours` and `extra_holidays`. Of the calendar, it's only
   proved that its hours, its days and its years each cover the study with no gap or overlap.

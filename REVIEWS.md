@@ -99,3 +99,7 @@ These go on from the seven above, which are still open. Each follows README.md o
 11. **A stretch of local time is read as a time with an offset.** `2024-01-10 07:00-07:10` is taken to
     be 7:10 behind UTC, so its gale closes the bridge at 15:10. Should offsets behind UTC, which
     Norway never has, be refused?
+
+## Since those reviews
+The owner has settled all eleven questions. The panic is fixed, and so are 1, 9, 11 and the ditto marks
+in 7. The rest stay as built, and README.md gives their rules and limits.
