@@ -133,8 +133,6 @@ pub fn Calendar.years(self, first_month: time.Month) -> List<Year> {
   clocks = norway()
   var years = List<Year>(), now = @period.from
   while now < @period.to {
-    invariant @period.from <= now <= @period.to
-
     // Each year starts where the last one ended, whatever the clocks say.
     invariant fill(years.map(year => year.period), @period.from, now)
 
@@ -164,9 +162,6 @@ fn days_in(clocks: Zone, period: Period) -> List<Day> {
 
   var days = List<Day>(), now = period.from
   while now < period.to {
-    invariant period.from <= now <= period.to
-    invariant fill(days.map(day => day.period), period.from, now)
-
     date = clocks.to_local(moment_of(now)).date
     midnight = first_minute(clocks, date.plus_days(1) else panic("the last year is before 9999"))
     next = min(midnight, period.to)

@@ -126,7 +126,6 @@ pub proof fn no_gap_lengthens_a_certain_closure(
     }
   }
 
-  prove lies_between_sure_minutes(closure, known, study.wind)
   more_wind_changes_nothing_sure(known, study.wind, rule, actual)
 }
 
@@ -151,6 +150,7 @@ proof fn certain_without_short_gaps(
 
   claim lies_between_sure_minutes(closure, rule, study.wind)
 
+  // The minutes on each side of it are open, so they're within the study.
   outcome.timeline.unknown_outside(closure.period.from - 1)
   outcome.timeline.unknown_outside(closure.period.to)
 }

@@ -280,6 +280,4 @@ pub proof fn Timeline.counts_fill(self, from: Int, to: Int) {
 
 pub proof fn Timeline.unknown_outside(self, minute: Int) {
   claim @from <= minute < @to or @state_at(minute) == :unknown
-
-  span_of_state(@spans, minute)
 }
