@@ -336,7 +336,7 @@ test "a logger's 99 is refused, and doesn't close the bridge" with scenarios {
     expect run_command("plan wind traffic --csv") == CommandResult {
       exit_code: 1,
       stderr: "bridge-wind: wind: line 8: speed is '{code}', but has to be at least 0 and below "
-        + "99 m/s. Leave a missing speed empty\n",
+        + "99 m/s, even when rounded. Leave a missing speed empty\n",
     }
   })
 }
@@ -888,7 +888,7 @@ test "a speed that rounds to 99 is refused" with scenarios {
     expect run_command("plan wind traffic --csv") == CommandResult {
       exit_code: 1,
       stderr: "bridge-wind: wind: line 4: speed is '98.995', but has to be at least 0 and below "
-        + "99 m/s. Leave a missing speed empty\n",
+        + "99 m/s, even when rounded. Leave a missing speed empty\n",
     }
   })
 }

@@ -23,7 +23,10 @@ pub fn read_wind(text: Str, record_minutes: RecordMinutes) -> Wind {
 fn speed(row: Row) -> RecordedSpeed? {
   if row.cell("speed").is_empty() { return none }
   if row.nearest_hundredths("speed") is some(units) and units < 99_00 { return Speed.units(units) }
-  fail row.expected("speed", "at least 0 and below 99 m/s. Leave a missing speed empty")
+  fail row.expected(
+    "speed",
+    "at least 0 and below 99 m/s, even when rounded. Leave a missing speed empty",
+  )
 }
 
 // Sectors start and end on whole degrees, so dropping a fraction doesn't change the sector.
