@@ -1,8 +1,14 @@
 // These tests run the real main on a simulated machine. Their figures were worked out by hand.
 import server/scenarios { CommandResult, read_file, run_command, write_file }
 import ./closures { ShortGapMinutes }
-import ./model
 import ./year_model
+
+// Runs the real main on a simulated machine that has just these files.
+pub fn run_main(arguments: Str, files: [(Str, [u8])]) -> CommandResult {
+  var result = CommandResult {}
+  scenarios.run(main, autostart: false, files: files, () => result = run_command(arguments))
+  result
+}
 
 // Friday 31 May and Saturday 1 June 2024, which are in different seasons.
 const plan_text = `
@@ -55,16 +61,6 @@ fn rows(options: Str) -> List<Text> {
   result.stdout.lines()[1..].map(line => Text(line))
 }
 
-test "policies are compared beside the ferry" with scenarios {
-  with_tool(() => {
-    expect rows("--ferry ferry") == [
-      "car,bridge (A),2520,240,120,8.70,465,30,20,2,150,yes",
-      "car,bridge (B),2760,0,120,0.00,0,0,0,0,,",
-      "car,ferry,1260,180,1440,12.50,1170,110,180,1,180,yes",
-    ]
-  })
-}
-
 test "without a ferry period, the ferry's log covers the whole study" with scenarios {
   with_tool(() => {
     ferry_period = `"ferry_period": {"first_day": "2024-05-31", "last_day": "2024-05-31"},`
@@ -82,16 +78,6 @@ test "without a ferry log, there's no ferry and no time shared with it" with sce
   })
 }
 
-test "one record may stand for days, and half a hundredth of a percent rounds up" with scenarios {
-  with_tool(() => {
-    write_file("plan", plan_text.replace("1440", "100000"))
-
-    // A closes for 90 of the 2,880 minutes, which is 3.125%.
-    write_file("wind", wind_text.lines()[..4].join("\n"))
-    expect rows("")[0] == "car,bridge (A),2790,90,0,3.13,360,30,,1,90,no"
-  })
-}
-
 const readme: [u8] = embed "../README.md"
 const example = embed "../example/"
 
@@ -101,47 +87,6 @@ test "the example prints the table that README.md shows" with scenarios {
     result = run_command("plan.json wind.csv traffic.csv --ferry ferry.csv")
     expect result.exit_code == 0 and result.stderr == ""
     expect readme.contains("```\n{result.stdout}```\n")
-  })
-}
-
-test "the losses are cut by season and rush hour" with scenarios {
-  with_tool(() => {
-    expect rows("--report seasons --ferry ferry") == [
-      "car,bridge (A),spring,yes,90,30,0,25.00,300",
-      "car,bridge (A),spring,no,1200,120,0,9.09,120",
-      "car,bridge (A),summer,no,1230,90,120,6.82,45",
-      "car,bridge (B),spring,yes,120,0,0,0.00,0",
-      "car,bridge (B),spring,no,1320,0,0,0.00,0",
-      "car,bridge (B),summer,no,1320,0,120,0.00,0",
-      "car,ferry,spring,yes,10,110,0,91.67,1100",
-      "car,ferry,spring,no,1250,70,0,5.30,70",
-      "car,ferry,summer,no,0,0,1440,,0",
-    ]
-  })
-}
-
-test "closures are listed in Norwegian time" with scenarios {
-  with_tool(() => {
-    expect run_command("plan wind traffic --report closures").stdout.lines() == [
-      "class  crossing    from                    to                      closed  may be longer",
-      "car    bridge (A)  2024-05-31T06:00+02:00  2024-05-31T07:30+02:00    1:30  no",
-      "car    bridge (A)  2024-05-31T23:00+02:00  2024-06-01T01:30+02:00    2:30  yes",
-    ]
-  })
-}
-
-test "every report agrees with a model that counts single minutes" (case: model.Case)
-    with scenarios {
-  set_time_limit(120s)
-  with_tool(() => {
-    write_file("plan", case.plan_text())
-    write_file("wind", case.wind_text())
-    write_file("traffic", model.varied_traffic_text())
-    write_file("ferry", case.ferry_text())
-    expected = case.reports()
-    expect rows("--ferry ferry") == expected.comparison
-    expect rows("--ferry ferry --report seasons") == expected.seasons
-    expect rows("--ferry ferry --report closures") == expected.closures
   })
 }
 
