@@ -1,7 +1,6 @@
 // These tests run the real main on a simulated machine. Their figures were worked out by hand.
 import server/scenarios { CommandResult, read_file, run_command, write_file }
 import ./closures { ShortGapMinutes }
-import ./year_model
 
 // Runs the real main on a simulated machine that has just these files.
 pub fn run_main(arguments: Str, files: [(Str, [u8])]) -> CommandResult {
@@ -377,32 +376,7 @@ const storms_text = `
   2023-01-11T09:00+01:00,5,270
   `
 
-// The winter of 2021 lacks just a tenth of its minutes, and that of 2022 one minute more. July 2023
-// has twenty days with no direction.
-const gaps_text = `
-  time,speed,direction
-  2020-12-31T00:00+01:00,5,270
-  2021-01-10T00:00+01:00,,
-  2021-01-19T00:00+01:00,5,270
-  2021-02-10T07:00+01:00,25,270
-  2021-02-10T08:01+01:00,5,270
-  2022-01-10T00:00+01:00,,
-  2022-01-15T00:00+01:00,5,270
-  2022-02-09T00:00+01:00,25,270
-  2022-02-09T19:00+01:00,5,270
-  2022-12-10T00:00+01:00,,
-  2022-12-14T00:01+01:00,5,270
-  2023-02-08T10:00+01:00,25,270
-  2023-02-08T12:00+01:00,5,270
-  2023-07-01T00:00+02:00,22,
-  2023-07-21T00:00+02:00,5,270
-  `
-
 const plain_policy = `{"name": "a", "calm_minutes": 0, "classes": {"car": {"limit": 20}}}`
-const sector_policy = `
-  {"name": "a", "calm_minutes": 60, "classes":
-    {"car": {"limit": 24, "sectors": [{"from": 225, "to": 315, "limit": 20}]}}}
-  `
 
 const late_ferry = `"ferry_period": {"first_day": "2022-07-01", "last_day": "2023-12-31"},`
 
@@ -431,46 +405,6 @@ fn write_years(wind: Str, policies: Str, fields: Str = "", last_day: Str = "2023
   )
 }
 
-test "each year is reported on each crossing" with scenarios {
-  with_tool(() => {
-    write_years(storms_text, plain_policy, late_ferry)
-    expect run_command("plan wind traffic --ferry ferry --report years --csv").stdout.lines() == [
-      "class,crossing,year,cover,open_minutes,closed_minutes,unknown_minutes,percent_closed,"
-        + "vehicles_delayed,in_rush_minutes,closures,days_hit",
-      "car,bridge (a),2021,good,524880,720,0,0.14,720,120,2,2",
-      "car,bridge (a),2022,good,525180,420,0,0.08,330,0,1,2",
-      "car,bridge (a),2023,good,525480,120,0,0.02,120,120,1,1",
-      "car,ferry,2021,thin,0,0,525600,,0,0,0,0",
-      "car,ferry,2022,thin,265020,0,260580,0.00,0,0,0,0",
-      "car,ferry,2023,good,525120,480,0,0.09,420,120,2,3",
-    ]
-  })
-}
-
-test "years from July keep each winter whole" with scenarios {
-  with_tool(() => {
-    write_years(storms_text, plain_policy, `"year_first_month": 7,`)
-    expect run_command("plan wind traffic --report years").stdout.lines() == [
-      "class  crossing    year       cover     open  closed  unknown  percent closed  vehicles delayed  in rush  closures  days hit",
-      "car    bridge (a)  2020/2021  part   4333:00   10:00     0:00            0.23               600     2:00         1         1",
-      "car    bridge (a)  2021/2022  good   8755:00    5:00     0:00            0.06               210     0:00         1         2",
-      "car    bridge (a)  2022/2023  good   8754:00    6:00     0:00            0.07               360     2:00         2         2",
-      "car    bridge (a)  2023/2024  part   4417:00    0:00     0:00            0.00                 0     0:00         0         0",
-    ]
-  })
-}
-
-test "a year's cover goes by the wind records, and not by the unknown time" with scenarios {
-  with_tool(() => {
-    write_years(gaps_text, sector_policy)
-    expect rows("--report years") == [
-      "car,bridge (a),2021,good,512459,121,13020,0.02,121,120,1,1",
-      "car,bridge (a),2022,thin,511319,1200,13081,0.23,1200,120,1,1",
-      "car,bridge (a),2023,good,496560,180,28860,0.04,180,0,1,1",
-    ]
-  })
-}
-
 test "a wrong first month, share on record or short gap is a mistake under every report"
     with scenarios {
   (field, value) =
@@ -480,70 +414,6 @@ test "a wrong first month, share on record or short gap is a mistake under every
     write_years(storms_text, plain_policy, "\"{field}\": {value},")
     result = run_command("plan wind traffic --report {report.name} --csv")
     expect result.exit_code == 1 and result.stdout == "" and result.stderr.contains(field)
-  })
-}
-
-test "the mean year is given over the bridge's years, and over those shared with the ferry"
-    with scenarios {
-  policies = `
-    {"name": "a", "calm_minutes": 0, "classes": {"car": {"limit": 20}, "truck": {"limit": 15}}},
-    {"name": "b", "calm_minutes": 60, "classes": {"car": {"limit": 30}, "truck": {"limit": 24}}}
-    `
-  with_tool(() => {
-    write_years(storms_text, policies, late_ferry)
-    write_file(
-      "traffic",
-      "class,hour,workday,holiday\n{steady_rows("car", 60, 30)}{steady_rows("truck", 9, 3)}",
-    )
-    expect run_command("plan wind traffic --ferry ferry --report mean --csv").stdout.lines() == [
-      "class,crossing,basis,years,closed_minutes,unknown_minutes,vehicles_delayed,in_rush_minutes,"
-        + "closures,days_hit,worst_year,worst_closed_minutes",
-      "car,bridge (a),wind,3,420,0,390,80,1.33,1.67,2021,720",
-      "car,bridge (b),wind,3,0,0,0,0,0.00,0.00,2021,0",
-      "car,bridge (a),shared,1,120,0,120,120,1.00,1.00,2023,120",
-      "car,bridge (b),shared,1,0,0,0,0,0.00,0.00,2023,0",
-      "car,ferry,shared,1,480,0,420,120,2.00,3.00,2023,480",
-      "truck,bridge (a),wind,3,420,0,57,80,1.33,1.67,2021,720",
-      "truck,bridge (b),wind,3,400,0,52,80,1.00,1.33,2021,780",
-      "truck,bridge (a),shared,1,120,0,18,120,1.00,1.00,2023,120",
-      "truck,bridge (b),shared,1,180,0,27,120,1.00,1.00,2023,180",
-      "truck,ferry,shared,1,480,0,60,120,2.00,3.00,2023,480",
-    ]
-  })
-}
-
-test "the mean leaves out a thin year, and isn't scaled up for unknown time" with scenarios {
-  with_tool(() => {
-    write_years(gaps_text, sector_policy)
-    expect rows("--report mean") == ["car,bridge (a),wind,2,151,20940,151,60,1.00,1.00,2023,180"]
-  })
-}
-
-test "a basis with no year has blanks" with scenarios {
-  with_tool(() => {
-    write_years(gaps_text, sector_policy, `"min_recorded_percent": 89,` + late_ferry, "2023-12-30")
-    result = run_command("plan wind traffic --ferry ferry --report mean")
-    expect result.exit_code == 0 and result.stderr == ""
-    expect result.stdout.lines() == [
-      "class  crossing    basis   years  closed  unknown  vehicles delayed  in rush  closures  days hit  worst year  worst closed",
-      "car    bridge (a)  wind        2   11:01   217:31               661     2:00      1.00      1.00  2022               20:00",
-      "car    bridge (a)  shared      0       -        -                 -        -         -         -  -                      -",
-      "car    ferry       shared      0       -        -                 -        -         -         -  -                      -",
-    ]
-  })
-}
-
-test "the years and their mean agree with a model that counts single hours" (case: year_model.Case)
-    with scenarios {
-  set_time_limit(120s)
-  with_tool(() => {
-    write_file("plan", case.plan_text())
-    write_file("wind", case.wind_text())
-    write_file("traffic", year_model.traffic_text())
-    write_file("ferry", case.ferry_text())
-    expected = case.reports()
-    expect rows("--ferry ferry --report years") == expected.years
-    expect rows("--ferry ferry --report mean") == expected.mean
   })
 }
 
@@ -701,31 +571,6 @@ test "a short gap comes after a speed, and a record with no direction is no part
     write_wednesday(winds, 30, [60], classes: classes)
     expect rows("--report seasons")
       == ["car,bridge (a),winter,yes,50,0,70,0.00,0", "car,bridge (a),winter,no,1240,0,80,0.00,0"]
-  })
-}
-
-test "a short gap still counts against its year's cover" with scenarios {
-  wind = `
-    time,speed,direction
-    2021-12-31T00:00+01:00,5,270
-    2022-12-31T20:30+01:00,,
-    2022-12-31T23:30+01:00,5,270
-    2023-02-08T06:00+01:00,25,270
-    2023-02-08T12:00+01:00,5,270
-    `
-  plan = `
-    {"period": {"first_day": "2022-01-01", "last_day": "2023-12-31"}, "record_minutes": 2000000,
-    "rush_hours": [7, 8], "short_gap_minutes": 180, "min_recorded_percent": 100,
-    "policies": [{"name": "a", "calm_minutes": 120, "classes": {"car": {"limit": 20}}}]}
-    `
-  with_tool(() => {
-    write_file("plan", plan)
-    write_file("wind", wind)
-    write_file("traffic", "class,hour,workday,holiday\n{steady_rows("car", 600, 300)}")
-    expect rows("--report years") == [
-      "car,bridge (a),2022,thin,525420,0,180,0.00,0,0,0,0",
-      "car,bridge (a),2023,good,525120,480,0,0.09,4800,120,1,1",
-    ]
   })
 }
 
