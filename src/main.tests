@@ -1,6 +1,5 @@
 // These tests run the real main on a simulated machine. Their figures were worked out by hand.
-import server/scenarios { CommandResult, read_file, run_command, write_file }
-import ./closures { ShortGapMinutes }
+import server/scenarios { CommandResult, run_command, write_file }
 
 // Runs the real main on a simulated machine that has just these files.
 pub fn run_main(arguments: Str, files: [(Str, [u8])]) -> CommandResult {
@@ -58,23 +57,6 @@ fn rows(options: Str) -> List<Text> {
   result = run_command("plan wind traffic --csv {options}")
   expect result.exit_code == 0 and result.stderr == ""
   result.stdout.lines()[1..].map(line => Text(line))
-}
-
-test "without a ferry period, the ferry's log covers the whole study" with scenarios {
-  with_tool(() => {
-    ferry_period = `"ferry_period": {"first_day": "2024-05-31", "last_day": "2024-05-31"},`
-    write_file("plan", plan_text.replace(ferry_period, ""))
-    expect rows("--ferry ferry")[2] == "car,ferry,2700,180,0,6.25,1170,110,180,1,180,no"
-  })
-}
-
-test "without a ferry log, there's no ferry and no time shared with it" with scenarios {
-  with_tool(() => {
-    expect rows("") == [
-      "car,bridge (A),2520,240,120,8.70,465,30,,2,150,yes",
-      "car,bridge (B),2760,0,120,0.00,0,0,,0,,",
-    ]
-  })
 }
 
 const readme: [u8] = embed "../README.md"
@@ -296,72 +278,6 @@ test "98.99 m/s is wind, and a limit may be above it" with scenarios {
   })
 }
 
-// A whole closure of three hours, with an open hour on each side.
-const early_gale: List<(Int, Str)> = [(1, "5"), (3, "25"), (1, "5")]
-
-test "the longest closure isn't certain if a gap could join two shorter ones" with scenarios {
-  with_tool(() => {
-    write_january(early_gale + [(2, "25"), (10, ""), (2, "25"), (5, "5")])
-    expect rows("") == ["car,bridge (a),420,420,600,50.00,420,0,,3,180,yes"]
-
-    // In the list, each mark is about that closure alone.
-    expect rows("--report closures") == [
-      "car,bridge (a),2024-01-10T01:00+01:00,2024-01-10T04:00+01:00,180,no",
-      "car,bridge (a),2024-01-10T05:00+01:00,2024-01-10T07:00+01:00,120,yes",
-      "car,bridge (a),2024-01-10T17:00+01:00,2024-01-10T19:00+01:00,120,yes",
-    ]
-  })
-}
-
-test "the longest closure isn't certain if a gap alone is longer" with scenarios {
-  with_tool(() => {
-    write_january(early_gale + [(4, ""), (15, "5")])
-    expect rows("") == ["car,bridge (a),1020,180,240,15.00,180,0,,1,180,yes"]
-  })
-}
-
-test "the longest closure is certain if a gap could only hide one as long" with scenarios {
-  with_tool(() => {
-    write_january(early_gale + [(1, "25"), (2, ""), (16, "5")])
-    expect rows("") == ["car,bridge (a),1080,240,120,18.18,240,0,,2,180,no"]
-  })
-}
-
-// Gives the January study a ferry, whose period is one day.
-fn add_ferry(day: Int, cancellations: [(Text, Text)]) {
-  days = "\{\"first_day\": \"2024-01-{day}\", \"last_day\": \"2024-01-{day}\"}"
-  written = read_file("plan") else panic("write_january comes first")
-  write_file("plan", written.replace(`"policies"`, "\"ferry_period\": {days}, \"policies\""))
-  write_file("ferry", "from,to\n" + cancellations.map(((from, to)) => "{from},{to}\n").join(""))
-}
-
-test "a cancellation outside the ferry's period doesn't count against it" with scenarios {
-  with_tool(() => {
-    write_january([(72, "5")])
-    add_ferry(10, [(january(11, 0), january(11, 12))])
-    expect rows("--ferry ferry")
-      == ["car,bridge (a),4320,0,0,0.00,0,0,0,0,,", "car,ferry,1440,0,2880,0.00,0,0,0,0,,"]
-  })
-}
-
-test "every report counts just the part of a cancellation inside the ferry's period"
-    with scenarios {
-  with_tool(() => {
-    write_january([(22, "5"), (3, "25"), (47, "5")])
-    add_ferry(11, [(january(10, 21), january(11, 2)), (january(11, 23), january(12, 6))])
-    expect rows("--ferry ferry") == [
-      "car,bridge (a),4140,180,0,4.17,180,0,60,1,180,no",
-      "car,ferry,1260,180,2880,12.50,180,0,180,2,120,yes",
-    ]
-    expect rows("--ferry ferry --report seasons")[2..]
-      == ["car,ferry,winter,yes,120,0,240,0.00,0", "car,ferry,winter,no,1140,180,2640,13.64,180"]
-    expect rows("--ferry ferry --report closures")[1..] == [
-      "car,ferry,2024-01-11T00:00+01:00,2024-01-11T02:00+01:00,120,yes",
-      "car,ferry,2024-01-11T23:00+01:00,2024-01-12T00:00+01:00,60,yes",
-    ]
-  })
-}
-
 // Four storms, of which the second blows into a new year.
 const storms_text = `
   time,speed,direction
@@ -571,77 +487,6 @@ test "a short gap comes after a speed, and a record with no direction is no part
     write_wednesday(winds, 30, [60], classes: classes)
     expect rows("--report seasons")
       == ["car,bridge (a),winter,yes,50,0,70,0.00,0", "car,bridge (a),winter,no,1240,0,80,0.00,0"]
-  })
-}
-
-test "a record that's lost after a gale doesn't reopen the bridge, and may hide a longer closure"
-    with scenarios {
-  winds: List<(Int, Str, Str)> = [
-    (9, "12:00", light),
-    (10, "06:00", "25,270"),
-    (10, "07:00", light),
-    (10, "07:10", ","),
-    (10, "07:20", light),
-  ]
-  with_tool(() => {
-    write_wednesday(winds, 10, [120])
-    expect rows("") == ["car,bridge (a),1260,180,0,12.50,1800,120,,1,180,yes"]
-    expect rows("--report closures")
-      == ["car,bridge (a),2024-01-10T06:00+01:00,2024-01-10T09:00+01:00,180,yes"]
-  })
-}
-
-test "the list marks a closure that a gale in a short gap would have made longer" with scenarios {
-  with_tool(() => {
-    write_wednesday([], each(10, 0), [120], record_minutes: 10)
-    write_ten_minute_records(gales: ["06:50", "15:00"], lost: ["07:10"])
-    expect rows("--report closures") == [
-      "car,bridge (a),2024-01-10T06:50+01:00,2024-01-10T09:00+01:00,130,yes",
-      "car,bridge (a),2024-01-10T15:00+01:00,2024-01-10T17:10+01:00,130,no",
-    ]
-  })
-}
-
-test "a short gap puts a closure in doubt only if a gale there would reach past an end of it"
-    with scenarios {
-  with_tool(() => {
-    write_wednesday([], each(10, 0), [30], record_minutes: 10)
-    write_ten_minute_records(gales: ["03:00", "06:00", "12:00", "12:20", "18:00", "21:00"], lost: [
-      "02:20", "05:10", "12:10", "18:40", "21:50",
-    ])
-    expect rows("--report closures") == [
-      "car,bridge (a),2024-01-10T03:00+01:00,2024-01-10T03:40+01:00,40,yes",
-      "car,bridge (a),2024-01-10T06:00+01:00,2024-01-10T06:40+01:00,40,no",
-      "car,bridge (a),2024-01-10T12:00+01:00,2024-01-10T13:00+01:00,60,no",
-      "car,bridge (a),2024-01-10T18:00+01:00,2024-01-10T18:40+01:00,40,yes",
-      "car,bridge (a),2024-01-10T21:00+01:00,2024-01-10T21:40+01:00,40,no",
-    ]
-  })
-}
-
-// One of the ten-minute records from 06:00 to 09:50.
-type Morning = Int where 0 <= it < 24
-type CalmMinutes = Int where 0 <= it <= 60
-
-fn times_of(records: [Morning]) -> List<Text> {
-  records.map(record => "0{6 + record / 6}:{record % 6}0")
-}
-
-test "the list says no of just the closures that gales in the lost records would leave as they are" (
-  gales: List<Morning>,
-  lost: List<Morning>,
-  calm_minutes: CalmMinutes,
-  short_gap_minutes: ShortGapMinutes,
-) with scenarios {
-  with_tool(() => {
-    write_wednesday([], short_gap_minutes, [calm_minutes], record_minutes: 10)
-    write_ten_minute_records(gales: times_of(gales + lost), lost: [])
-    at_worst = rows("--report closures")
-
-    write_ten_minute_records(gales: times_of(gales), lost: times_of(lost))
-    for row in rows("--report closures") {
-      expect row.ends_with(",no") == at_worst.has(row.replace(",yes", ",no"))
-    }
   })
 }
 

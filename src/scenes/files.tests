@@ -111,3 +111,39 @@ pub fn two_day_plan(record_minutes: Int = 1440, ferry_period: Str? = none) -> Te
   policies = [policy("A", 30, westerly), policy("B", 0, `{"car": {"limit": 30}}`)]
   plan(days("2024-05-31", "2024-06-01"), record_minutes, policies, ferry_period)
 }
+
+// A time in January 2024, on Norwegian clocks.
+pub fn january(day: Int, time: Str) -> Text { "2024-01-{day.zero_pad(2)}T{time}+01:00" }
+
+// Each record is a day of January 2024, a time and the cells of its speed and direction.
+pub fn records(rows: [(Int, Str, Str)]) -> Text {
+  lines = rows.map(((day, time, cells)) => "{january(day, time)},{cells}\n")
+  "time,speed,direction\n{lines.join("")}"
+}
+
+pub const light = "5,270"
+
+// Hourly records from the start of Wednesday. Each of the `spells` is a number of them, and their
+// speed.
+pub fn hourly_records(spells: [(Int, Str)]) -> Text {
+  speeds = spells.flat_map(((hours, speed)) => List.filled(hours, Text(speed)))
+  lines = List<Text>.filled_by(speeds.size, hour => {
+    "{january(10 + hour / 24, "{(hour % 24).zero_pad(2)}:00")},{speeds[hour]},270\n"
+  })
+
+  "time,speed,direction\n{lines.join("")}"
+}
+
+// Ten-minute records of light wind from 21:00 on the day before, but for these times on Wednesday.
+pub fn ten_minute_records(gales: [Text], lost: [Text]) -> Text {
+  var wind = "time,speed,direction\n"
+  for minute in 21 * 60..48 * 60 by 10 {
+    day = 9 + minute / 1440
+    time = "{(minute / 60 % 24).zero_pad(2)}:{(minute % 60).zero_pad(2)}"
+    if day == 10 and lost.has(time) { continue }
+    cells = if day == 10 and gales.has(time) { "25,270" } else { light }
+    wind.add("{january(day, time)},{cells}\n")
+  }
+
+  wind
+}
