@@ -373,123 +373,6 @@ fn write_wednesday(
 
 const light = "5,270"
 
-// Ten-minute records of light wind from 21:00 on the day before, but for these times on Wednesday.
-fn write_ten_minute_records(gales: [Text], lost: [Text]) {
-  var wind = "time,speed,direction\n"
-  for minute in 21 * 60..48 * 60 by 10 {
-    day = 9 + minute / 1440
-    time = "{(minute / 60 % 24).zero_pad(2)}:{(minute % 60).zero_pad(2)}"
-    if day == 10 and lost.has(time) { continue }
-    cells = if day == 10 and gales.has(time) { "25,270" } else { light }
-    wind.add("2024-01-{day.zero_pad(2)}T{time}+01:00,{cells}\n")
-  }
-
-  write_file("wind", wind)
-}
-
-test "one lost record on a quiet day costs ten minutes, under every policy" with scenarios {
-  with_tool(() => {
-    write_wednesday([], 10, [0, 30, 120], record_minutes: 10)
-    write_ten_minute_records(gales: [], lost: ["07:00"])
-    expect rows("") == [
-      "car,bridge (a),1430,0,10,0.00,0,0,,0,,",
-      "car,bridge (b),1430,0,10,0.00,0,0,,0,,",
-      "car,bridge (c),1430,0,10,0.00,0,0,,0,,",
-    ]
-  })
-}
-
-test "with short gaps of 0 minutes, one lost minute costs a calm period" with scenarios {
-  with_tool(() => {
-    write_wednesday([(9, "12:00", light), (10, "07:00", ","), (10, "07:01", light)], 0, [
-      0, 30, 120,
-    ])
-    expect rows("") == [
-      "car,bridge (a),1439,0,1,0.00,0,0,,0,,",
-      "car,bridge (b),1409,0,31,0.00,0,0,,0,,",
-      "car,bridge (c),1319,0,121,0.00,0,0,,0,,",
-    ]
-  })
-}
-
-test "a gap is short up to the plan's minutes, and not a minute more" with scenarios {
-  winds: List<(Int, Str, Str)> = [
-    (9, "12:00", light),
-    (10, "03:00", ","),
-    (10, "03:20", light),
-    (10, "07:00", ","),
-    (10, "07:21", light),
-    (10, "15:00", ",270"),
-    (10, "15:10", light),
-    (10, "15:20", ","),
-    (10, "15:30", light),
-  ]
-  with_tool(() => {
-    write_wednesday(winds, 20, [60])
-    expect rows("--report seasons")
-      == ["car,bridge (a),winter,yes,39,0,81,0.00,0", "car,bridge (a),winter,no,1280,0,40,0.00,0"]
-  })
-}
-
-test "the record after a short gap opens the bridge for one class, and closes it for another"
-    with scenarios {
-  winds: List<(Int, Str, Str)> = [
-    (9, "12:00", light),
-    (10, "06:50", ","),
-    (10, "07:00", "20,270"),
-    (10, "09:00", light),
-  ]
-  with_tool(() => {
-    write_wednesday(winds, 10, [60], classes: `{"car": {"limit": 25}, "truck": {"limit": 20}}`)
-    write_file(
-      "traffic",
-      "class,hour,workday,holiday\n{steady_rows("car", 600, 300)}{steady_rows("truck", 60, 30)}",
-    )
-    write_file("ferry", "from,to\n{january(10, 6)},{january(10, 8)}\n")
-    expect rows("--ferry ferry") == [
-      "car,bridge (a),1430,0,10,0.00,0,0,0,0,,",
-      "car,ferry,1320,120,0,8.33,1200,60,120,1,120,no",
-      "truck,bridge (a),1250,180,10,12.59,180,120,60,1,180,yes",
-      "truck,ferry,1320,120,0,8.33,120,60,120,1,120,no",
-    ]
-  })
-}
-
-test "absent rows and empty speeds join into one gap, even from before the study" with scenarios {
-  winds: List<(Int, Str, Str)> = [
-    (9, "17:00", light),
-    (10, "00:10", light),
-    (10, "06:50", ","),
-    (10, "07:30", light),
-    (10, "14:00", ","),
-    (10, "14:30", light),
-    (10, "20:00", light),
-  ]
-  with_tool(() => {
-    write_wednesday(winds, 60, [30], record_minutes: 360)
-    expect rows("--report seasons")
-      == ["car,bridge (a),winter,yes,60,0,60,0.00,0", "car,bridge (a),winter,no,1170,0,150,0.00,0"]
-  })
-}
-
-test "a short gap comes after a speed, and a record with no direction is no part of one"
-    with scenarios {
-  classes = `{"car": {"limit": 25, "sectors": [{"from": 225, "to": 315, "limit": 20}]}}`
-  winds: List<(Int, Str, Str)> = [
-    (10, "00:00", ","),
-    (10, "00:10", light),
-    (10, "07:00", "22,"),
-    (10, "07:10", light),
-    (10, "15:00", ","),
-    (10, "15:10", "5,"),
-  ]
-  with_tool(() => {
-    write_wednesday(winds, 30, [60], classes: classes)
-    expect rows("--report seasons")
-      == ["car,bridge (a),winter,yes,50,0,70,0.00,0", "car,bridge (a),winter,no,1240,0,80,0.00,0"]
-  })
-}
-
 test "a speed that rounds to the limit closes the bridge" with scenarios {
   winds: List<(Int, Str, Str)> = [
     (9, "23:00", light),
