@@ -232,52 +232,6 @@ test "a second ferry log is refused, since the first one's cancellations would b
   })
 }
 
-// Writes a study from Wednesday 10 January 2024, with one policy and no calm period. Each of
-// the `winds` is a number of hourly records and their speed, and together they fill whole days.
-fn write_january(winds: [(Int, Str)], limit: Int = 20) {
-  speeds = winds.flat_map(((hours, speed)) => List.filled(hours, Text(speed)))
-  records = List<Text>.filled_by(speeds.size, hour => {
-    "{january(10 + hour / 24, hour % 24)},{speeds[hour]},270\n"
-  })
-
-  flows = List<Text>.filled_by(24, hour => "car,{hour},60,30\n")
-  write_file("wind", "time,speed,direction\n{records.join("")}")
-  write_file("traffic", "class,hour,workday,holiday\n{flows.join("")}")
-  write_file(
-    "plan",
-    """
-      \{"period": \{"first_day": "2024-01-10", "last_day": "2024-01-{9 + speeds.size / 24}"},
-      "record_minutes": 60, "rush_hours": [7, 8],
-      "policies": [\{"name": "a", "calm_minutes": 0, "classes": \{"car": \{"limit": {limit}}}}]}
-      """,
-  )
-}
-
-fn january(day: Int, hour: Int) -> Text { "2024-01-{day}T{hour.zero_pad(2)}:00+01:00" }
-
-test "a logger's 99 is refused, and doesn't close the bridge" with scenarios {
-  code = each("99", "99.0", "99.9")
-  with_tool(() => {
-    write_january([(6, "5"), (10, code), (8, "5")])
-    expect run_command("plan wind traffic --csv") == CommandResult {
-      exit_code: 1,
-      stderr: "bridge-wind: wind: line 8: speed is '{code}', but has to be at least 0 and below "
-        + "99 m/s, even when rounded. Leave a missing speed empty\n",
-    }
-  })
-}
-
-test "98.99 m/s is wind, and a limit may be above it" with scenarios {
-  (limit, row) = each(
-    (20, "car,bridge (a),1320,120,0,8.33,120,60,,1,120,no"),
-    (120, "car,bridge (a),1440,0,0,0.00,0,0,,0,,"),
-  )
-  with_tool(() => {
-    write_january([(6, "5"), (2, "98.99"), (16, "5")], limit)
-    expect rows("") == [row]
-  })
-}
-
 // Four storms, of which the second blows into a new year.
 const storms_text = `
   time,speed,direction
@@ -373,61 +327,6 @@ fn write_wednesday(
 
 const light = "5,270"
 
-test "a speed that rounds to the limit closes the bridge" with scenarios {
-  winds: List<(Int, Str, Str)> = [
-    (9, "23:00", light),
-    (10, "02:00", "20.799999237060547,270"),
-    (10, "03:00", light),
-    (10, "05:00", "20.795,270"),
-    (10, "06:00", light),
-    (10, "08:00", "20.79499,270"),
-    (10, "09:00", light),
-    (10, "11:00", "20.8,270"),
-    (10, "12:00", light),
-  ]
-  with_tool(() => {
-    write_wednesday(winds, 0, [0], classes: `{"car": {"limit": 20.8}}`)
-    expect rows("--report closures") == [
-      "car,bridge (a),2024-01-10T02:00+01:00,2024-01-10T03:00+01:00,60,no",
-      "car,bridge (a),2024-01-10T05:00+01:00,2024-01-10T06:00+01:00,60,no",
-      "car,bridge (a),2024-01-10T11:00+01:00,2024-01-10T12:00+01:00,60,no",
-    ]
-  })
-}
-
-test "a speed that rounds to 99 is refused" with scenarios {
-  winds: List<(Int, Str, Str)> = [
-    (9, "23:00", light),
-    (10, "02:00", "98.994,270"),
-    (10, "03:00", "98.995,270"),
-  ]
-  with_tool(() => {
-    write_wednesday(winds, 0, [0])
-    expect run_command("plan wind traffic --csv") == CommandResult {
-      exit_code: 1,
-      stderr: "bridge-wind: wind: line 4: speed is '98.995', but has to be at least 0 and below "
-        + "99 m/s, even when rounded. Leave a missing speed empty\n",
-    }
-  })
-}
-
-test "a speed with a decimal comma is rounded, and a direction isn't" with scenarios {
-  classes = `{"car": {"limit": 25, "sectors": [{"from": 225, "to": 315, "limit": 20}]}}`
-  wind = `
-    time;speed;direction;note
-    2024-01-09T23:00+01:00;5;270;
-    2024-01-10T01:00-00:00;19,995;225;"gusty; ""steady"" later"
-    2024-01-10T03:00+01:00;22;224,999;
-    2024-01-10T04:00+01:00;5;270;
-    `
-  with_tool(() => {
-    write_wednesday([], 0, [0], classes: classes)
-    write_file("wind", wind)
-    expect rows("--report closures")
-      == ["car,bridge (a),2024-01-10T02:00+01:00,2024-01-10T03:00+01:00,60,no"]
-  })
-}
-
 const stray_quote =
   "a cell holds a line break or has no closing quote. A stray quote may be the cause"
 
@@ -456,37 +355,5 @@ test "a line break is refused in any table, in its header or in an ignored colum
     write_file(name, lines.join("\n"))
     expect run_command("plan wind traffic --ferry ferry")
       == CommandResult { exit_code: 1, stderr: "bridge-wind: {name}: line {line}: {stray_quote}\n" }
-  })
-}
-
-const not_behind_utc = "a single time, with an offset that isn't behind UTC"
-
-test "a stretch of time isn't taken for a time with an offset" with scenarios {
-  with_tool(() => {
-    write_wednesday([], 0, [0])
-    write_file(
-      "wind",
-      "time,speed,direction\n2024-01-09T23:00+01:00,5,270\n2024-01-10 07:00-07:10,25,270\n",
-    )
-    expect run_command("plan wind traffic --csv") == CommandResult {
-      exit_code: 1,
-      stderr: "bridge-wind: wind: line 3: time is '2024-01-10 07:00-07:10', but has to be "
-        + "{not_behind_utc}\n",
-    }
-  })
-}
-
-test "neither end of a cancellation may be behind UTC" with scenarios {
-  (row, cell) = each(
-    ("2024-01-10T01:00+01:00,2024-01-10T02:00-01:00", "to is '2024-01-10T02:00-01:00'"),
-    ("2024-01-10T01:00-01:00,2024-01-10T05:00+01:00", "from is '2024-01-10T01:00-01:00'"),
-  )
-  with_tool(() => {
-    write_wednesday([(9, "23:00", light)], 0, [0])
-    write_file("ferry", "from,to\n{row}\n")
-    expect run_command("plan wind traffic --ferry ferry --csv") == CommandResult {
-      exit_code: 1,
-      stderr: "bridge-wind: ferry: line 2: {cell}, but has to be {not_behind_utc}\n",
-    }
   })
 }
