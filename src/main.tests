@@ -128,100 +128,6 @@ test "a damaged file is read or refused, and never crashes the reader" (
   }
 }
 
-fn expect_same_ferry(contents: [u8]) {
-  write_file("other", contents)
-  expect rows("--ferry other") == rows("--ferry ferry")
-}
-
-const cancellation = "2024-05-31T07:10+02:00;2024-05-31T10:10+02:00"
-
-test "other columns may share a name" with scenarios {
-  with_tool(() => expect_same_ferry("from;to;quay;quay\n{cancellation};Halhjem;Sandvikvåg\n"))
-}
-
-test "commas in another column don't change the separator" with scenarios {
-  with_tool(() => {
-    expect_same_ferry("from;to;cause, ship, quay, route\n{cancellation};wind, Lysefjord, Halhjem\n")
-  })
-}
-
-test "a table may be in Windows-1252, as Excel saves it in Norway" with scenarios {
-  with_tool(() => {
-    expect_same_ferry(concat(["from;to;", [0xe5], "rsak\r\n{cancellation};v", [0xe6], "r\r\n"]))
-  })
-}
-
-table Mark  | text: Str {
-  comma     | ","
-  semicolon | ";"
-  tab       | "\t"
-  bar       | "|"
-  quote     | "\""
-  newline   | "\n"
-  space     | " "
-  digit     | "1"
-  letter    | "å"
-}
-
-type Separator = Mark where it is :comma | :semicolon | :tab | :bar
-type Encoding = utf8 | utf8_with_bom | windows_1252 | windows_1252_after_bom
-data OtherColumn { position: u8, name: List<Mark>, cell: List<Mark> }
-
-fn OtherColumn.on_one_line(self) -> OtherColumn {
-  OtherColumn {
-    position: @position,
-    name: @name.filter(mark => mark != :newline),
-    cell: @cell.filter(mark => mark != :newline),
-  }
-}
-
-fn in_windows_1252(text: Str) -> List<u8> { text.char_list().map(letter => u8(Int(letter))) }
-
-// Writes the ferry's log as a spreadsheet would, with other columns around its own.
-fn ferry_with(others: [OtherColumn], separator: Separator, encoding: Encoding) -> List<u8> {
-  var lines = ferry_text.lines().map(line => line.split(',').map(cell => Text(cell)))
-  for other in others {
-    at = Int(other.position) % (lines[0].size + 1)
-    for index, marks in [other.name, other.cell] {
-      text = marks.map(mark => mark.text).join("")
-      is_quoted = marks.any(mark => mark == separator or mark is :quote | :newline)
-      lines[index].insert(at, if is_quoted { "\"{text.replace("\"", "\"\"")}\"" } else { text })
-    }
-  }
-
-  text = lines.map(cells => cells.join(separator.text) + "\r\n").join("")
-  match encoding {
-    :utf8 => copy text.bytes
-    :utf8_with_bom => concat(["\u{feff}", text])
-    :windows_1252 => in_windows_1252(text)
-    :windows_1252_after_bom => concat(["\u{feff}", in_windows_1252(text)])
-  }
-}
-
-test "other columns make no difference, unless they hold a line break" (
-  others: List<OtherColumn>,
-  separator: Separator,
-  encoding: Encoding,
-) with scenarios {
-  with_tool(() => {
-    expect_same_ferry(ferry_with(others.map(other => other.on_one_line()), separator, encoding))
-    if others.all(other => other == other.on_one_line()) { return }
-
-    line = if others.any(other => other.name.has(:newline)) { 1 } else { 2 }
-    write_file("other", ferry_with(others, separator, encoding))
-    expect run_command("plan wind traffic --ferry other")
-      == CommandResult { exit_code: 1, stderr: "bridge-wind: other: line {line}: {stray_quote}\n" }
-  })
-}
-
-test "a class in Windows-1252 is the plan's class in UTF-8" with scenarios {
-  with_tool(() => {
-    write_file("plan", plan_text.replace("car", "høy bil"))
-    write_file("traffic", in_windows_1252(traffic_text().replace("car", "høy bil")))
-    expect rows("")[0] == "høy bil,bridge (A),2520,240,120,8.70,465,30,,2,150,yes"
-  })
-}
-
 test "a second ferry log is refused, since the first one's cancellations would be lost"
     with scenarios {
   with_tool(() => {
@@ -293,67 +199,5 @@ test "README.md shows the years and the mean of the four storms" with scenarios 
     write_years(storms_text, plain_policy, late_ferry)
     result = run_command("plan wind traffic --ferry ferry --report {report}")
     expect result.exit_code == 0 and readme.contains("```\n{result.stdout}```\n")
-  })
-}
-
-const car_limit = `{"car": {"limit": 20}}`
-
-// Writes a study of Wednesday 10 January 2024, with a policy for each calm period. Each of the
-// `winds` is a day of that month, a time and a record's two cells.
-fn write_wednesday(
-  winds: [(Int, Str, Str)],
-  short_gap_minutes: Int,
-  calm_periods: [Int],
-  record_minutes: Int = 2000,
-  classes: Str = car_limit,
-) {
-  records = winds.map(((day, time, cells)) => "2024-01-{day.zero_pad(2)}T{time}+01:00,{cells}\n")
-  policies = List<Text>.filled_by(calm_periods.size, index => {
-    name = ["a", "b", "c"][index]
-    "\{\"name\": \"{name}\", \"calm_minutes\": {calm_periods[index]}, \"classes\": {classes}}"
-  })
-
-  write_file("wind", "time,speed,direction\n{records.join("")}")
-  write_file("traffic", "class,hour,workday,holiday\n{steady_rows("car", 600, 300)}")
-  write_file(
-    "plan",
-    """
-      \{"period": \{"first_day": "2024-01-10", "last_day": "2024-01-10"}, "rush_hours": [7, 8],
-      "record_minutes": {record_minutes}, "short_gap_minutes": {short_gap_minutes},
-      "policies": [{policies.join(", ")}]}
-      """,
-  )
-}
-
-const light = "5,270"
-
-const stray_quote =
-  "a cell holds a line break or has no closing quote. A stray quote may be the cause"
-
-test "ditto marks in a ferry log are refused, and don't swallow a cancellation" with scenarios {
-  ferry = `
-    from,to,reason
-    2024-01-10T01:00+01:00,2024-01-10T02:00+01:00,wind
-    2024-01-10T03:00+01:00,2024-01-10T04:00+01:00,"
-    2024-01-10T05:00+01:00,2024-01-10T06:00+01:00,"
-    `
-  with_tool(() => {
-    write_wednesday([(9, "23:00", light)], 0, [0])
-    write_file("ferry", ferry)
-    expect run_command("plan wind traffic --ferry ferry --csv")
-      == CommandResult { exit_code: 1, stderr: "bridge-wind: ferry: line 3: {stray_quote}\n" }
-  })
-}
-
-test "a line break is refused in any table, in its header or in an ignored column" with scenarios {
-  (name, text) = each(("wind", wind_text), ("traffic", traffic_text()), ("ferry", ferry_text))
-  line = each(1, 2)
-  note = each("\"a\nb\"", "\"a\r\nb\"", "\"a\rb\"")
-  with_tool(() => {
-    var lines = text.lines().map(row => "{row},")
-    lines[line - 1].add(note)
-    write_file(name, lines.join("\n"))
-    expect run_command("plan wind traffic --ferry ferry")
-      == CommandResult { exit_code: 1, stderr: "bridge-wind: {name}: line {line}: {stray_quote}\n" }
   })
 }

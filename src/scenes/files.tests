@@ -4,20 +4,32 @@
 import server/scenarios { CommandResult }
 import ../main { run_main }
 
-// The command's four inputs. Each file is named as its field is.
+// The command's four inputs. Each file is named as its field is. `encoding` is that of the tables.
 pub data Files {
   plan: Text = plan(),
   wind: Text,
   traffic: Text = traffic([("car", 600, 300)]),
   ferry: Text = "from,to\n",
+  encoding: Encoding = :utf8,
+}
+
+pub type Encoding = utf8 | utf8_with_bom | windows_1252 | windows_1252_after_bom
+
+fn Encoding.bytes_of(self, text: Str) -> List<u8> {
+  match self {
+    :utf8 => copy text.bytes
+    :utf8_with_bom => concat(["\u{feff}", text])
+    :windows_1252 => text.char_list().map(letter => u8(Int(letter)))
+    :windows_1252_after_bom => concat(["\u{feff}", Encoding.windows_1252.bytes_of(text)])
+  }
 }
 
 pub fn Files.run(self, arguments: Str) -> CommandResult {
   run_main(arguments, [
     ("plan", @plan.bytes),
-    ("wind", @wind.bytes),
-    ("traffic", @traffic.bytes),
-    ("ferry", @ferry.bytes),
+    ("wind", @encoding.bytes_of(@wind)),
+    ("traffic", @encoding.bytes_of(@traffic)),
+    ("ferry", @encoding.bytes_of(@ferry)),
   ])
 }
 
