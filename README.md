@@ -53,8 +53,10 @@ file, 2 for a wrong command line or a file that can't be read, and 3 if output w
 that's closed early, as by `head`, ends it quietly with 141.
 
 ### Each year
-`--report years` has a row for each class, crossing and year that the study touches. In this made-up
-study, the ferry's log starts in July 2022.
+`--report years` has a row for each class, crossing and year that the study touches. example/years/ has
+three made-up years with four storms, and a ferry log that starts in July 2022.
+
+    tmp/main example/years/plan.json example/years/wind.csv example/years/traffic.csv --ferry example/years/ferry.csv --report years
 
 ```
 class  crossing    year  cover     open  closed  unknown  percent closed  vehicles delayed  in rush  closures  days hit
@@ -87,6 +89,8 @@ within the ferry's period.
 
 ### The mean year
 `--report mean` averages the good years. This is the same study:
+
+    tmp/main example/years/plan.json example/years/wind.csv example/years/traffic.csv --ferry example/years/ferry.csv --report mean
 
 ```
 class  crossing    basis   years  closed  unknown  vehicles delayed  in rush  closures  days hit  worst year  worst closed

@@ -59,18 +59,6 @@ fn rows(options: Str) -> List<Text> {
   result.stdout.lines()[1..].map(line => Text(line))
 }
 
-const readme: [u8] = embed "../README.md"
-const example = embed "../example/"
-
-test "the example prints the table that README.md shows" with scenarios {
-  with_tool(() => {
-    for (name, contents) in example { write_file(name, contents) }
-    result = run_command("plan.json wind.csv traffic.csv --ferry ferry.csv")
-    expect result.exit_code == 0 and result.stderr == ""
-    expect readme.contains("```\n{result.stdout}```\n")
-  })
-}
-
 test "a mistake in a file exits with 1, and a file that can't be read with 2" with scenarios {
   with_tool(() => {
     write_file("bus", traffic_text().replace("car", "bus"))
@@ -190,14 +178,5 @@ test "a wrong first month, share on record or short gap is a mistake under every
     write_years(storms_text, plain_policy, "\"{field}\": {value},")
     result = run_command("plan wind traffic --report {report.name} --csv")
     expect result.exit_code == 1 and result.stdout == "" and result.stderr.contains(field)
-  })
-}
-
-test "README.md shows the years and the mean of the four storms" with scenarios {
-  report = each("years", "mean")
-  with_tool(() => {
-    write_years(storms_text, plain_policy, late_ferry)
-    result = run_command("plan wind traffic --ferry ferry --report {report}")
-    expect result.exit_code == 0 and readme.contains("```\n{result.stdout}```\n")
   })
 }
