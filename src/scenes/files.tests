@@ -24,13 +24,18 @@ fn Encoding.bytes_of(self, text: Str) -> List<u8> {
   }
 }
 
-pub fn Files.run(self, arguments: Str) -> CommandResult {
-  run_main(arguments, [
+// `others` are any more files, each with its name.
+pub fn Files.run(self, arguments: Str, others: [(Str, [u8])] = []) -> CommandResult {
+  wind = @encoding.bytes_of(@wind)
+  flows = @encoding.bytes_of(@traffic)
+  ferry = @encoding.bytes_of(@ferry)
+  own: List<(Str, [u8])> = [
     ("plan", @plan.bytes),
-    ("wind", @encoding.bytes_of(@wind)),
-    ("traffic", @encoding.bytes_of(@traffic)),
-    ("ferry", @encoding.bytes_of(@ferry)),
-  ])
+    ("wind", wind),
+    ("traffic", flows),
+    ("ferry", ferry),
+  ]
+  run_main(arguments, own + others)
 }
 
 // The lines of a report, for which the command has to succeed.
