@@ -1,4 +1,4 @@
-fn date(text: Str) -> Date { Date.parse(text) else panic("that's a date") }
+import ./samples { date }
 
 fn slots_on(day: Str, extra_holidays: [Date] = []) -> List<Slot> {
   Calendar.new(Days { first_day: date(day), last_day: date(day) }, [7, 16], extra_holidays).slots

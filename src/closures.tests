@@ -1,5 +1,6 @@
 import ./limits { Sector }
 import ./period { Minute, forever }
+import ./samples { between }
 import ./wind { Record }
 
 // One minute's weather, where the limit is 20 m/s from the west and 25 m/s from elsewhere.
@@ -200,7 +201,7 @@ test "any times that the types accept give a timeline that fills its period" (
   ends: (Minute, Minute),
 ) {
   records = rows.map((at, weather) => weather.record(at))
-  period = Period { from: min(ends.0, ends.1), to: max(ends.0, ends.1) }
+  period = between(ends)
   rule = Rule { limits: Limits.new(20), calm_minutes, short_gap_minutes }
   tally = rule.apply(Wind.new(records, record_minutes), period).tally(period)
   expect tally.open + tally.closed + tally.unknown == period.minutes()

@@ -1,3 +1,4 @@
+import ./samples { between }
 import ./timeline { Span, State }
 
 test "cancellations that overlap or touch are one stoppage" {
@@ -18,17 +19,13 @@ test "cancellations that overlap or touch are one stoppage" {
 
 type Small = Int where 0 <= it <= 20
 
-fn between(ends: (Small, Small)) -> Period {
-  Period { from: min(ends.0, ends.1), to: max(ends.0, ends.1) }
-}
-
 test "each minute agrees with a search of the log" (
   study: (Small, Small),
   kept: (Small, Small),
   cancelled: List<(Small, Small)>,
 ) {
   period = between(study)
-  ferry = FerryLog { kept: between(kept), cancellations: cancelled.map(between) }
+  ferry = FerryLog { kept: between(kept), cancellations: cancelled.map(ends => between(ends)) }
   timeline = ferry.timeline(period)
   for minute in period.from..period.to {
     is_cancelled = ferry.cancellations.any(each => each.from <= minute < each.to)

@@ -1,4 +1,4 @@
-// Studies of several years, for the tests of the years and their mean.
+// Dates, periods and studies that the library's tests share.
 import time { Date }
 import ./calendar { Calendar, Days }
 import ./ferry { FerryLog }
@@ -8,7 +8,7 @@ import ./study { Policy, Study }
 import ./traffic { Traffic }
 import ./wind { Record, RecordedSpeed, Wind }
 
-fn date(text: Str) -> Date { Date.parse(text) else panic("that's a date") }
+pub fn date(text: Str) -> Date { Date.parse(text) else panic("that's a date") }
 
 // Takes a time with no seconds.
 fn minute(text: Str) -> Minute {
@@ -16,6 +16,11 @@ fn minute(text: Str) -> Minute {
 }
 
 pub fn days(first: Str, last: Str) -> Days { Days { first_day: date(first), last_day: date(last) } }
+
+// The period between two minutes, in either order. They're counted from `start`.
+pub fn between(ends: (Minute, Minute), start: Minute = 0) -> Period {
+  Period { from: start + min(ends.0, ends.1), to: start + max(ends.0, ends.1) }
+}
 
 // A car comes each minute, and is stopped by 20 m/s. It's calm until the first of the `winds`, and
 // each of them stands until the next.

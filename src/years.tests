@@ -1,5 +1,5 @@
 import ./ferry { FerryLog }
-import ./samples { cancelled, days, study_of }
+import ./samples { between, cancelled, days, study_of }
 import ./wind { Record, RecordedSpeed, Wind }
 
 fn covers(study: Study) -> List<Cover> { rate(study).map(rated => rated.bridge) }
@@ -136,9 +136,9 @@ test "wherever a study starts and ends, its years add up to its comparison" (
   all = study.calendar.period
   records = winds.map((at, speed) => Record { at: all.from + at, speed, direction: 270 })
   study.wind = Wind.new(records, 600)
-  study.ferry = FerryLog { kept: all, cancellations: [between(all.from, cancellation)] }
+  study.ferry = FerryLog { kept: all, cancellations: [between(cancellation, start: all.from)] }
   study.year_first_month = first_month
-  study.calendar = study.calendar.during(between(all.from, ends))
+  study.calendar = study.calendar.during(between(ends, start: all.from))
 
   clocks = calendar.norway()
   for history in compare(study) {
@@ -160,8 +160,4 @@ test "wherever a study starts and ends, its years add up to its comparison" (
     expect years.sum(year => year.days_hit) == dates_hit.size
     expect years.all(year => year.cover == :part)
   }
-}
-
-fn between(start: Minute, ends: (Early, Early)) -> Period {
-  Period { from: start + min(ends.0, ends.1), to: start + max(ends.0, ends.1) }
 }
