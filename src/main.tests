@@ -1,6 +1,6 @@
 // The command line and the exit codes. The command's other tests are in scenes/, by subject.
 import server/scenarios { CommandResult, run_command }
-import ./scenes/files { Files, mistake, two_days }
+import ./scenes/files { Files, mistake, policy, traffic, two_days }
 
 with scenarios
 
@@ -27,6 +27,20 @@ test "a mistake in a file exits with 1, and a file that can't be read with 2" {
   expect study.run("plan wind").exit_code == 2
 }
 
+test "a class with no limits is a mistake under every report" {
+  study = Files { ..two_days(), traffic: traffic([("car", 600, 300), ("bus", 6, 3)]) }
+  expect study.run("plan wind traffic --report {each(Report.all).name} --csv")
+    == mistake("plan: policy 'A' has no limits for the class 'bus'")
+}
+
+test "a repeated policy name is refused, ahead of any mistake in a table" {
+  repeated = files.plan(policies: [policy("a", 0), policy("a", 30)])
+  study = Files { plan: repeated, wind: each(two_days().wind, "no table") }
+  result = study.run("plan wind traffic --csv")
+  expect result.exit_code == 1 and result.stdout == ""
+  expect result.stderr.contains("two policies have one name")
+}
+
 test "a wrong first month, share on record or short gap is a mistake under every report" {
   (field, wrong_plan) = each(
     ("year_first_month", files.plan(year_first_month: 13)),
@@ -39,7 +53,8 @@ test "a wrong first month, share on record or short gap is a mistake under every
 }
 
 test "a second ferry log is refused, since the first one's cancellations would be lost" {
-  result = two_days().run("plan wind traffic --ferry ferry --ferry later", [("later", "from,to\n")])
+  options = each("--ferry ferry --ferry later", "--ferry ferry --csv --ferry ferry")
+  result = two_days().run("plan wind traffic {options}", [("later", "from,to\n")])
   expect result.exit_code == 2 and result.stdout == ""
   expect result.stderr.contains("--ferry was given twice")
 }

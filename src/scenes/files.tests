@@ -63,11 +63,13 @@ pub fn plan(
   year_first_month: Int? = none,
   min_recorded_percent: Int? = none,
   short_gap_minutes: Int? = none,
+  extra_holidays: Str? = none,
 ) -> Text {
   fields: List<Text> = [
     field("period", period),
     field("record_minutes", record_minutes),
     field("rush_hours", "[7, 8]"),
+    field("extra_holidays", extra_holidays),
     field("ferry_period", ferry_period),
     field("year_first_month", year_first_month),
     field("min_recorded_percent", min_recorded_percent),

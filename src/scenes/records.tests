@@ -1,6 +1,6 @@
 // The speeds, directions and times in the wind records and the ferry's log.
 import server/scenarios
-import ./files { Files, hourly_records, light, mistake, plan, policy, records, westerly }
+import ./files { Files, hourly_records, light, mistake, plan, policy, records, traffic, westerly }
 
 with scenarios
 
@@ -73,6 +73,40 @@ test "a speed with a decimal comma is rounded, and a direction isn't" {
 
   expect study.rows("--report closures")
     == ["car,bridge (a),2024-01-10T02:00+01:00,2024-01-10T03:00+01:00,60,no"]
+}
+
+test "records in any order are judged by sectors that overlap across north" {
+  sectors = `[{"from": 270, "to": 90, "limit": 22}, {"from": 330, "to": 30, "limit": 18}]`
+  classes = "\{\"car\": \{\"limit\": 25, \"sectors\": {sectors}}}"
+  wind = records([
+    (10, "12:00", "25,"),
+    (10, "02:00", "18,360"),
+    (9, "12:00", light),
+    (10, "03:00", "21.99,30"),
+    (10, "05:00", "22,89"),
+    (10, "06:00", "24.99,90"),
+    (10, "13:00", "18,"),
+    (10, "14:00", "17.99,"),
+  ])
+  repeat = "2024-01-10T01:00Z,18,360\n"
+  study = Files {
+    plan: plan(record_minutes: 20_000, policies: [policy("a", 0, classes)]),
+    wind: (wind + repeat).replace(",", "\t"),
+    traffic: traffic([("car", 600, 300)]).replace(",", "|"),
+  }
+
+  expect study.lines("--report closures --csv") == [
+    "class,crossing,from,to,closed_minutes,may_be_longer",
+    "car,bridge (a),2024-01-10T02:00+01:00,2024-01-10T03:00+01:00,60,no",
+    "car,bridge (a),2024-01-10T05:00+01:00,2024-01-10T06:00+01:00,60,no",
+    "car,bridge (a),2024-01-10T12:00+01:00,2024-01-10T13:00+01:00,60,yes",
+  ]
+}
+
+test "two records that disagree about one minute are refused, whatever their offsets" {
+  wind = records([(9, "12:00", light), (10, "07:00", light)]) + "2024-01-10T06:00Z,25,270\n"
+  expect Files { wind }.run("plan wind traffic --csv")
+    == mistake("wind: two records for 2024-01-10T06:00Z disagree")
 }
 
 const not_behind_utc = "a single time, with an offset that isn't behind UTC"
