@@ -83,7 +83,12 @@ pub fn Rule.apply(self, wind: Wind, period: Period) -> Timeline {
     proof closed_is_never_open(self, wind)
     prove every minute in calm_to..reading.from { not @sees_calm(wind, minute) }
 
-    if reading.from - calm_to > @short_gap_minutes { calm_from = reading.from }
+    // A long gap starts the calm period again. A short one counts towards it, so the run goes on
+    // across the gap, as it does when there's none. That can't cut short the wait after a gale,
+    // since the run starts no sooner than the gale's end.
+    gap_minutes = reading.from - calm_to
+    is_long_gap = gap_minutes > @short_gap_minutes
+    if is_long_gap { calm_from = reading.from }
     calm_to = reading.to
     match @limits.judge(reading) {
       :windy => {
