@@ -120,9 +120,15 @@ pub fn Row.nearest_hundredths(self, column: Str) -> Int? {
   @thousandths(column).map(units => units / 10 + Int(units % 10 >= 5))
 }
 
+// The mark that a number's decimals would follow. It's a point, unless the number has a comma and
+// commas don't separate the cells.
+fn Row.mark_of(self, number: Str) -> Ascii {
+  if @separator != ',' and number.has(',') { ',' } else { '.' }
+}
+
 fn Row.thousandths(self, column: Str) -> Int? {
   text = @cell(column)
-  (whole, after_mark) = text.cut(if @separator != ',' and text.has(',') { ',' } else { '.' })
+  (whole, after_mark) = text.cut(@mark_of(text))
   var units = try Int.of(try whole.parse_digits(10))?.checked_mul(1000)
   if after_mark is some(fraction) {
     if fraction.is_empty() or not fraction.bytes.all(byte => byte.is_digit()) { return none }
@@ -132,11 +138,11 @@ fn Row.thousandths(self, column: Str) -> Int? {
   units
 }
 
-// Whether a number such as 1.200 could mean 1200. A point is surely a decimal mark only where
-// commas separate the cells, and a comma only where semicolons do.
+// Whether a number that `hundredths` has read, such as 1.200, could mean 1200. A point is surely a
+// decimal mark only where commas separate the cells, and a comma only where semicolons do.
 pub fn Row.may_mark_thousands(self, column: Str) -> Bool {
   text = @cell(column)
-  mark: Ascii = if text.has(',') { ',' } else { '.' }
+  mark = @mark_of(text)
   if (@separator, mark) is (',', '.') | (';', ',') { return false }
   (whole, some(rest)) = text.cut(mark) else return false
   whole.size <= 3 and not whole.starts_with("0") and rest.size == 3

@@ -95,6 +95,12 @@ test "1.200 vehicles in a Norwegian spreadsheet isn't taken for 1.2" {
   }
 }
 
+test "a comma in a number between commas is no mark at all" {
+  expect read_traffic(cars(23, `car,23,"1,200",0`)) fails Invalid {
+    message: "line 25: workday is '1,200', but has to be from 0 to 1000000 vehicles",
+  }
+}
+
 // The ways that a table is written. One with tabs may come from either kind of computer.
 table Style    | separator: Str | decimal_mark: Str | thousands_mark: Str {
   english      | ","            | "."               | ","
