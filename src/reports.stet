@@ -3,7 +3,7 @@ import ./calendar { Season }
 import ./grid { Cell, Column, Grid, Kind }
 import ./losses { Loss }
 import ./means { Average }
-import ./study { ClosureList, Outcome }
+import ./study { ClosureList, Crossing, Outcome }
 import ./timeline { Tally }
 import ./years { History }
 
@@ -25,7 +25,7 @@ pub fn comparison(outcomes: [Outcome]) -> Grid {
       if longest is some(closure) { :time(closure.period.minutes()) } else { :blank },
       if outcome.may_hide_longer is some(is_so) { yes_or_no(is_so) } else { :blank },
     ]
-    name_cells(outcome) + loss_cells(outcome.losses.total()) + cells
+    name_cells(outcome.vehicle_class, outcome.crossing) + loss_cells(outcome.losses.total()) + cells
   })
 
   Grid { columns: name_columns() + loss_columns() + columns(more), rows }
@@ -40,7 +40,7 @@ pub fn seasons(outcomes: [Outcome]) -> Grid {
         loss = outcome.losses.during(season, is_rush)
         if loss.minutes == Tally {} { continue }
         cut: List<Cell> = [:words(season.name), yes_or_no(is_rush)]
-        rows.push(name_cells(outcome) + cut + loss_cells(loss))
+        rows.push(name_cells(outcome.vehicle_class, outcome.crossing) + cut + loss_cells(loss))
       }
     }
   }
@@ -54,15 +54,15 @@ pub fn closures(lists: [ClosureList]) -> Grid {
   clocks = calendar.norway()
   var rows = List<List<Cell>>()
   for list in lists {
+    names = name_cells(list.vehicle_class, list.crossing)
     for closure in list.closures {
-      rows.push([
-        :words(list.vehicle_class),
-        :words("{list.crossing}"),
+      cells: List<Cell> = [
         :words(clocks.format("%FT%H:%M%:z", calendar.moment_of(closure.period.from))),
         :words(clocks.format("%FT%H:%M%:z", calendar.moment_of(closure.period.to))),
         :time(closure.period.minutes()),
         yes_or_no(closure.may_be_longer),
-      ])
+      ]
+      rows.push(names + cells)
     }
   }
 
@@ -74,6 +74,7 @@ pub fn closures(lists: [ClosureList]) -> Grid {
 pub fn each_year(histories: [History]) -> Grid {
   var rows = List<List<Cell>>()
   for history in histories {
+    names = name_cells(history.outcome.vehicle_class, history.outcome.crossing)
     for year in history.years {
       cut: List<Cell> = [:words(year.name), :words(year.cover.name)]
       cells: List<Cell> = [
@@ -81,7 +82,7 @@ pub fn each_year(histories: [History]) -> Grid {
         :number("{year.closures}"),
         :number("{year.days_hit}"),
       ]
-      rows.push(name_cells(history.outcome) + cut + loss_cells(year.losses.total()) + cells)
+      rows.push(names + cut + loss_cells(year.losses.total()) + cells)
     }
   }
 
@@ -119,7 +120,7 @@ pub fn mean_year(averages: [Average]) -> Grid {
       List.filled(figures.size, Cell.blank)
     }
 
-    name_cells(average.outcome) + basis + cells
+    name_cells(average.outcome.vehicle_class, average.outcome.crossing) + basis + cells
   })
 
   Grid {
@@ -134,8 +135,8 @@ fn columns(titles: [(Str, Kind)]) -> List<Column> {
 
 fn name_columns() -> List<Column> { columns([("class", :words), ("crossing", :words)]) }
 
-fn name_cells(outcome: Outcome) -> List<Cell> {
-  [:words(outcome.vehicle_class), :words("{outcome.crossing}")]
+fn name_cells(vehicle_class: Str, crossing: Crossing) -> List<Cell> {
+  [:words(vehicle_class), :words("{crossing}")]
 }
 
 fn loss_columns() -> List<Column> {
