@@ -74,6 +74,26 @@ test "two policies with one name are refused, since their outcomes couldn't be t
   expect complaint == "two policies have the name 'p'"
 }
 
+test "of several mistakes in the policies, it's always the same one that's named" {
+  right = policy("p", 0, [("car", 20), ("truck", 20)])
+  no_truck = policy("p", 0, [("car", 20)])
+  no_car = policy("q", 0, [("truck", 20)])
+  too_many = policy("p", 0, [("van", 20), ("car", 20), ("truck", 20), ("bus", 20)])
+  (policies, first) = each<(List<Policy>, Mismatch)>(
+    // Each policy in turn has its name checked, and then its own classes in their order.
+    ([right, too_many], :same_name("p")),
+    ([too_many, right], :no_traffic("p", "van")),
+
+    // Missing limits come after all of those, by the traffic's class and then by policy.
+    ([no_truck, right], :same_name("p")),
+    ([no_car, too_many], :no_traffic("p", "van")),
+    ([no_truck, no_car], :no_limits("q", "car")),
+    ([no_car, policy("r", 0, [])], :no_limits("q", "car")),
+  )
+  expect windy_day(policies).compare() fails mismatch and mismatch == first
+  expect windy_day(policies).list_closures() fails mismatch and mismatch == first
+}
+
 // A gale stands from 10:00 to 11:00, and the records are lost for these minutes of the day.
 fn day_with_gap(from: Int, to: Int) -> Study {
   study = windy_day([policy("p", 120, [("car", 20), ("truck", 30)])])
