@@ -70,8 +70,7 @@ pub Mismatch is Shown {
 
 // For each vehicle class in turn, returns its outcome under each policy and then on the ferry.
 pub fn Study.compare(self) -> List<Outcome> {
-  claim succeeds
-    == (@has_distinct_names() and every policy in @policies { @has_classes_of(policy) })
+  claim succeeds == @has_fitting_policies()
   claim if succeeds {
     every outcome in result {
       @adds_up(outcome) and @has_figures(outcome) and @has_time_with_ferry(outcome)
@@ -94,20 +93,7 @@ pub fn Study.compare(self) -> List<Outcome> {
     }
   }
 
-  for index, policy in @policies {
-    invariant every i in 0..index {
-      every class, _ in @policies[i].limits { @traffic.has(class) }
-    }
-
-    if @policies[..index].any(earlier => earlier.name == policy.name) {
-      fail Mismatch.same_name(policy.name)
-    }
-
-    if policy.limits.keys().first_where(class => not @traffic.has(class)) is some(class) {
-      fail Mismatch.no_traffic(policy.name, class)
-    }
-  }
-
+  @check_policies()
   ferry = @ferry.map(log => log.timeline(@calendar.period))
   var outcomes = List<Outcome>()
   for class, traffic in @traffic {
@@ -122,7 +108,7 @@ pub fn Study.compare(self) -> List<Outcome> {
         }
       }
 
-      limits = policy.limits.get(class) else fail Mismatch.no_limits(policy.name, class)
+      limits = policy.limits[class]
       rule = Rule {
         limits,
         calm_minutes: policy.calm_minutes,
@@ -170,6 +156,37 @@ pub fn Study.list_closures(take self) -> List<ClosureList> {
     vehicle_class: outcome.vehicle_class,
     closures: outcome.timeline.closures(),
   })
+}
+
+// Of several mistakes, this names the first that it comes to, so the order of its loops matters.
+fn Study.check_policies(self) {
+  claim succeeds == @has_fitting_policies()
+
+  for index, policy in @policies {
+    invariant every i in 0..index {
+      every class, _ in @policies[i].limits { @traffic.has(class) }
+    }
+
+    // Their outcomes couldn't be told apart. `Plan` refuses this too, but a caller of the library
+    // can build a study without one.
+    if @policies[..index].any(earlier => earlier.name == policy.name) {
+      fail Mismatch.same_name(policy.name)
+    }
+
+    if policy.limits.keys().first_where(class => not @traffic.has(class)) is some(class) {
+      fail Mismatch.no_traffic(policy.name, class)
+    }
+  }
+
+  for class, _ in @traffic {
+    if @policies.first_where(policy => not policy.limits.has(class)) is some(policy) {
+      fail Mismatch.no_limits(policy.name, class)
+    }
+  }
+}
+
+pub spec fn Study.has_fitting_policies(self) -> Bool {
+  @has_distinct_names() and every policy in @policies { @has_classes_of(policy) }
 }
 
 pub spec fn Study.has_distinct_names(self) -> Bool {

@@ -11,6 +11,8 @@ import ../traffic { Traffic }
 import ../wind { Speed, Wind }
 import ./sheet { Invalid }
 
+// `Study` refuses a repeated policy name too, for callers that have no plan. It's refused here as
+// well so that, like any other mistake in the plan alone, it's named before the tables are read.
 pub data Plan {
   period: Days,
   record_minutes: Minutes,
