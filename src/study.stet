@@ -5,6 +5,7 @@ import ./closures { CalmMinutes, Rule, ShortGapMinutes }
 import ./ferry { FerryLog }
 import ./limits { Limits }
 import ./losses { Losses }
+import ./source { Source }
 import ./timeline { Closure, Timeline }
 import ./traffic { Traffic }
 import ./wind { Wind }
@@ -93,41 +94,8 @@ pub fn Study.compare(self) -> List<Outcome> {
     }
   }
 
-  @check_policies()
-  ferry = @ferry.map(log => log.timeline(@calendar.period))
-  var outcomes = List<Outcome>()
-  for class, traffic in @traffic {
-    invariant every done, _ in @traffic { _rest.has(done) or @has_every_crossing(outcomes, done) }
-
-    spec earlier = outcomes
-    for index, policy in @policies {
-      invariant earlier.is_prefix_of(outcomes)
-      invariant every i in 0..index {
-        any outcome in outcomes {
-          outcome.vehicle_class == class and @is_under(@policies[i], outcome)
-        }
-      }
-
-      limits = policy.limits[class]
-      rule = Rule {
-        limits,
-        calm_minutes: policy.calm_minutes,
-        short_gap_minutes: @short_gap_minutes,
-      }
-
-      bridge = rule.apply(@wind, @calendar.period)
-      may_hide_longer = rule.may_hide_longer(@wind, bridge)
-      outcomes.push(@measure(:bridge(policy.name), class, traffic, bridge, may_hide_longer, ferry))
-    }
-
-    if ferry is some(timeline) {
-      may_hide_longer =
-        timeline.longest_closure().map(longest => timeline.may_have_longer_than(longest))
-      outcomes.push(@measure(:ferry, class, traffic, timeline, may_hide_longer, ferry))
-    }
-  }
-
-  outcomes
+  ferry = @ferry_timeline()
+  @routes(ferry).map(route => @measure(route, ferry))
 }
 
 // One vehicle class's closures on one crossing.
@@ -263,31 +231,126 @@ pub spec fn Study.adds_up(self, outcome: Outcome) -> Bool {
     == @calendar.period.to - @calendar.period.from
 }
 
-fn Study.measure(
-  self,
-  take crossing: Crossing,
-  vehicle_class: Str,
-  traffic: Traffic,
-  take timeline: Timeline,
-  may_hide_longer: Bool?,
-  ferry: Timeline?,
-) -> Outcome {
-  proved require timeline.from == @calendar.period.from and timeline.to == @calendar.period.to
-  proved require (ferry is none) == (@ferry is none)
-  proved require if ferry is some(other) and @ferry is some(log) {
-    every minute in @calendar.period.from..@calendar.period.to {
-      other.state_at(minute) == log.state_at(minute)
+fn Study.ferry_timeline(self) -> Timeline? {
+  claim @is_ferry(result)
+
+  @ferry.map(log => log.timeline(@calendar.period))
+}
+
+spec fn Study.is_ferry(self, ferry: Timeline?) -> Bool {
+  log = @ferry else return ferry is none
+  ferry is some(timeline)
+    and timeline.from == @calendar.period.from
+    and timeline.to == @calendar.period.to
+    and every minute in timeline.from..timeline.to {
+      timeline.state_at(minute) == log.state_at(minute)
+    }
+}
+
+// One vehicle class on one crossing.
+data Route { crossing: Crossing, vehicle_class: Text, source: Source }
+
+spec fn Study.is_route_under(self, policy: Policy, route: Route) -> Bool {
+  limits = policy.limits.get(route.vehicle_class) else return false
+  route.crossing == :bridge(policy.name)
+    and route.source is :bridge(rule, wind, period)
+    and rule == @rule_for(policy, limits)
+    and wind == @wind
+    and period == @calendar.period
+}
+
+spec fn Route.is_on(self, ferry: Timeline?) -> Bool {
+  @crossing == :ferry and @source is :ferry(timeline) and ferry == timeline
+}
+
+spec fn Study.has_every_route(self, routes: [Route], class: Str, ferry: Timeline?) -> Bool {
+  has_bridges = every policy in @policies {
+    any route in routes {
+      route.vehicle_class == class and @is_route_under(policy, route)
     }
   }
 
-  claim @adds_up(result)
-  claim result.crossing == old crossing and result.vehicle_class == vehicle_class
-  claim result.timeline == old timeline and result.may_hide_longer == may_hide_longer
-  claim @has_time_with_ferry(result)
-  claim if @traffic.get(vehicle_class) == traffic { @has_figures(result) }
+  has_ferry = any route in routes { route.vehicle_class == class and route.is_on(ferry) }
+  has_bridges and (has_ferry or ferry is none)
+}
 
+// For each vehicle class in turn, the bridge under each policy and then the ferry.
+fn Study.routes(self, ferry: Timeline?) -> List<Route> {
+  claim succeeds == @has_fitting_policies()
+  claim if succeeds {
+    every class, _ in @traffic { @has_every_route(result, class, ferry) }
+  }
+
+  claim if succeeds {
+    result.size == @traffic.size * (@policies.size + Int(ferry is not none))
+  }
+
+  claim if succeeds {
+    every route in result {
+      @traffic.has(route.vehicle_class)
+        and (route.is_on(ferry) or any policy in @policies { @is_route_under(policy, route) })
+    }
+  }
+
+  @check_policies()
+
+  var routes = List<Route>()
+  for class, _ in @traffic {
+    invariant every done, _ in @traffic { _rest.has(done) or @has_every_route(routes, done, ferry) }
+
+    spec earlier = routes
+    for index, policy in @policies {
+      invariant earlier.is_prefix_of(routes)
+      invariant every i in 0..index {
+        any route in routes {
+          route.vehicle_class == class and @is_route_under(@policies[i], route)
+        }
+      }
+
+      rule = Rule {
+        limits: policy.limits[class],
+        calm_minutes: policy.calm_minutes,
+        short_gap_minutes: @short_gap_minutes,
+      }
+
+      source = Source.bridge(rule, @wind, @calendar.period)
+      routes.push(Route { crossing: :bridge(policy.name), vehicle_class: class, source })
+    }
+
+    if ferry is some(timeline) {
+      routes.push(Route { crossing: :ferry, vehicle_class: class, source: :ferry(timeline) })
+    }
+  }
+
+  routes
+}
+
+fn Study.measure(self, route: Route, ferry: Timeline?) -> Outcome {
+  proved require @is_ferry(ferry) and @traffic.has(route.vehicle_class)
+  proved require route.is_on(ferry) or any policy in @policies { @is_route_under(policy, route) }
+
+  claim result.crossing == route.crossing and result.vehicle_class == route.vehicle_class
+  claim @adds_up(result) and @has_figures(result) and @has_time_with_ferry(result)
+  claim if route.is_on(ferry) { @is_on_ferry(result) }
+  claim every policy in @policies {
+    if @is_route_under(policy, route) { @is_under(policy, result) }
+  }
+
+  timeline = route.source.timeline()
   proof timeline.counts_fill(timeline.from, timeline.to)
-  losses = Losses.new(timeline, @calendar, traffic)
+  may_hide_longer = match route.source {
+    :bridge(rule, wind, _) => rule.may_hide_longer(wind, timeline)
+    :ferry(_) => timeline.longest_closure().map(longest => timeline.may_have_longer_than(longest))
+  }
+
+  losses = Losses.new(timeline, @calendar, @traffic[route.vehicle_class])
   closed_with_ferry = ferry.map(other => timeline.closed_with(other))
-  Outcome { crossing, vehicle_class, timeline, losses, closed_with_ferry, may_hide_longer }
+  Outcome {
+    crossing: route.crossing,
+    vehicle_class: route.vehicle_class,
+    timeline,
+    losses,
+    closed_with_ferry,
+    may_hide_longer,
+  }
 }
