@@ -159,8 +159,7 @@ is refused, since loggers write 99 or 99.9 for a missing one.
 
 ## The library
 Only src/main.stet reads or prints. Build a `Study` and call `compare` or `list_closures`
-(src/study.stet), or pass it to `years.compare` or `means.compare`. Take a closure's *may be longer*
-from `list_closures`, since a timeline's own mark doesn't allow for short gaps. You can also use the
+(src/study.stet), or pass it to `years.compare` or `means.compare`. You can also use the
 steps by themselves, from a file in src/:
 
 ```stet
@@ -198,7 +197,7 @@ and printing.
 **Where records are missing:**
 - A speed of 99 m/s or more never closes the bridge. No `Record` can hold one, and every closed
   minute goes back to a record below 99 m/s that reached the class's limit.
-- If the comparison's *may be longer* (`may_hide_longer` in the library) says no, the missing records
+- If the comparison's *may be longer* (`longest_may_be_longer` in the library) says no, the missing records
   can't hide a longer closure within the study, on the bridge or the ferry. That allows for a gale in
   any gap, short or long, and the calm period after it.
 - If the list says no of one of the bridge's closures, it starts and ends in the same minutes whatever

@@ -4,7 +4,7 @@ must only panic explicitly
 
 import ./limits { Limits }
 import ./period { Minutes, Period }
-import ./timeline { Closure, State, Timeline }
+import ./timeline { State, Timeline }
 import ./wind { Reading, Wind }
 
 // How long the wind has to stay below the limit before the bridge reopens.
@@ -110,34 +110,6 @@ pub fn Rule.apply(self, wind: Wind, period: Period) -> Timeline {
 
   timeline.extend(period.to, :unknown)
   timeline
-}
-
-// The closure may be longer itself, or a longer stretch has no minute that's surely open.
-pub spec fn Rule.leaves_room(self, wind: Wind, bridge: Timeline, closure: Closure) -> Bool {
-  closure.may_be_longer or any run: Period {
-    bridge.from <= run.from
-      and run.to <= bridge.to
-      and run.to - run.from > closure.period.to - closure.period.from
-      and every minute in run.from..run.to { not @is_surely_open(wind, minute) }
-  }
-}
-
-// Whether missing wind could have made a longer closure than the longest in `bridge`, which is what
-// `apply` returned. It's none if there's no closure.
-pub fn Rule.may_hide_longer(self, wind: Wind, bridge: Timeline) -> Bool? {
-  proved require every minute in bridge.from..bridge.to {
-    @agrees(wind, minute, bridge.state_at(minute))
-  }
-
-  claim result == bridge.longest_closure().map(longest => @leaves_room(wind, bridge, longest))
-
-  longest = try bridge.longest_closure()
-  if @short_gap_minutes == 0 { return bridge.may_have_longer_than(longest) }
-
-  // A gale in a short gap would have closed the bridge for a calm period that `bridge` shows as
-  // open.
-  period = Period { from: bridge.from, to: bridge.to }
-  Rule { ..self, short_gap_minutes: 0 }.apply(wind, period).may_have_longer_than(longest)
 }
 
 // A short gap never cuts short the calm period after a wind at the limit.

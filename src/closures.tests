@@ -1,4 +1,5 @@
 import ./limits { Sector }
+import ./marks
 import ./period { Minute, forever }
 import ./samples { between }
 import ./wind { Record }
@@ -180,12 +181,13 @@ test "the longest closure is in doubt just when a gale in every gap would make a
   minutes = quiet + quiet + spells.flat_map(((weather, size)) => List.filled(size, weather)) + quiet
   period = Period { from: quiet.size, to: minutes.size }
   rule = westerly_rule(calm_minutes, short_gap)
-  bridge = rule.apply(wind_of(minutes), period)
+  wind = wind_of(minutes)
+  bridge = rule.apply(wind, period)
 
   worst = is_closed_by_operator(minutes.map(each => each != :light), calm_minutes)
   longest_possible = worst.split_where(is_closed => not is_closed).map(run => run.size).max() else 0
-  expect rule.may_hide_longer(wind_of(minutes), bridge)
-    == bridge.longest_closure().map(longest => longest_possible > longest.period.minutes())
+  expect marks.longest_may_be_longer(:bridge(rule, wind, period), bridge)
+    == bridge.longest_closure().map(longest => longest_possible > longest.minutes())
 }
 
 test "a calm period may last forever, and no longer" {

@@ -1,22 +1,23 @@
 // What the study group can rely on when it sets `short_gap_minutes`. None of this is compiled.
 import ./closures { Rule }
 import ./laws { is_named_for }
+import ./marks { Closure }
 import ./period { Period }
 import ./study { ClosureList, Outcome, Policy, Study }
-import ./timeline { Closure, Timeline }
+import ./timeline { Timeline }
 import ./wind { Record, RecordMinutes, Wind }
 import ./year_laws
 import ./years { Annual, History, RatedYear }
 
 // With 0, a minute is open just when it and the whole calm period before it are on record as calm,
-// and the longest closure's mark is the timeline's own.
+// and the longest closure's mark is read from the timeline alone, as the ferry's is.
 pub proof fn no_gap_is_short_at_zero(rule: Rule, wind: Wind, period: Period, minute: Int) {
   require rule.short_gap_minutes == 0 and period.from <= minute < period.to
 
   spec bridge = rule.apply(wind, period)
   claim (bridge.state_at(minute) == :open) == rule.is_surely_open(wind, minute)
-  claim rule.may_hide_longer(wind, bridge)
-    == bridge.longest_closure().map(longest => bridge.may_have_longer_than(longest))
+  claim marks.longest_may_be_longer(:bridge(rule, wind, period), bridge)
+    == marks.longest_may_be_longer(:ferry(bridge), bridge)
 }
 
 // Whatever records are lost, nobody is let onto the bridge in a recorded gale or within the calm
@@ -64,7 +65,7 @@ pub proof fn no_gap_hides_a_longer_closure(
   actual: Wind,
 ) {
   require study.compare() returns outcomes and outcomes.has(outcome)
-  require is_named_for(outcome, policy, study) and outcome.may_hide_longer == false
+  require is_named_for(outcome, policy, study) and outcome.longest_may_be_longer == false
   require policy.limits.get(outcome.vehicle_class) == rule.limits
     and rule.calm_minutes == policy.calm_minutes
   require every reading in study.wind.readings {
@@ -78,7 +79,7 @@ pub proof fn no_gap_hides_a_longer_closure(
 
   claim outcome.timeline.longest_closure() is some(longest)
     and if rule.apply(actual, study.calendar.period).longest_closure() is some(real) {
-      real.period.to - real.period.from <= longest.period.to - longest.period.from
+      real.to - real.from <= longest.to - longest.from
     }
 
   prove study.is_under(policy, outcome) and study.has_figures(outcome)
@@ -115,44 +116,9 @@ pub proof fn no_gap_lengthens_a_certain_closure(
   claim not rule.closes(actual, closure.period.from - 1)
   claim not rule.closes(actual, closure.period.to)
 
-  // The list is of a study with no short gaps, in which an open minute is surely open.
-  spec wary = Study { ..study, short_gap_minutes: 0 }
-  spec known = wary.rule_for(policy, rule.limits)
-  if wary.compare() returns outcomes {
-    prove every outcome in outcomes {
-      if list.is_of(outcome) { lies_between_sure_minutes(closure, known, study.wind) }
-    } by {
-      certain_without_short_gaps(wary, policy, outcome, closure, known)
-    }
-  }
+  prove marks.are_closures_of(study.bridge_for(policy, rule.limits), list.closures)
 
-  more_wind_changes_nothing_sure(known, study.wind, rule, actual)
-}
-
-spec fn lies_between_sure_minutes(closure: Closure, rule: Rule, wind: Wind) -> Bool {
-  rule.is_surely_open(wind, closure.period.from - 1)
-    and rule.is_surely_open(wind, closure.period.to)
-    and every minute in closure.period.from..closure.period.to { rule.closes(wind, minute) }
-}
-
-proof fn certain_without_short_gaps(
-  study: Study,
-  policy: Policy,
-  outcome: Outcome,
-  closure: Closure,
-  rule: Rule,
-) {
-  require study.short_gap_minutes == 0
-  require study.is_under(policy, outcome) and study.has_figures(outcome)
-  require policy.limits.get(outcome.vehicle_class) is some(limits)
-    and rule == study.rule_for(policy, limits)
-  require outcome.timeline.has_closure(closure) and not closure.may_be_longer
-
-  claim lies_between_sure_minutes(closure, rule, study.wind)
-
-  // The minutes on each side of it are open, so they're within the study.
-  outcome.timeline.unknown_outside(closure.period.from - 1)
-  outcome.timeline.unknown_outside(closure.period.to)
+  more_wind_changes_nothing_sure(study.rule_for(policy, rule.limits), study.wind, rule, actual)
 }
 
 proof fn more_wind_changes_nothing_sure(known: Rule, wind: Wind, rule: Rule, actual: Wind) {

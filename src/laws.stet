@@ -3,9 +3,10 @@ import ./calendar { Calendar }
 import ./closures { Rule }
 import ./ferry { FerryLog }
 import ./losses { Losses, delayed_in }
+import ./marks
 import ./period { Period }
 import ./study { Outcome, Policy, Study }
-import ./timeline { Closure, Timeline }
+import ./timeline { Timeline }
 import ./traffic { Traffic }
 import ./wind { Record, RecordMinutes, Wind }
 
@@ -111,17 +112,18 @@ pub spec fn is_no_more_open(a: Timeline, b: Timeline, minute: Int) -> Bool {
 // minute.
 pub proof fn unknown_time_hides_no_longer_closure(
   known: Timeline,
-  longest: Closure,
+  longest: Period,
   actual: Timeline,
 ) {
-  require known.longest_closure() == longest and not known.may_have_longer_than(longest)
+  require known.longest_closure() == longest
+  require marks.longest_may_be_longer(:ferry(known), known) == false
   require actual.from == known.from and actual.to == known.to
   require every minute in known.from..known.to {
     known.state_at(minute) == :unknown or actual.state_at(minute) == known.state_at(minute)
   }
 
   claim if actual.longest_closure() is some(real) {
-    real.period.to - real.period.from <= longest.period.to - longest.period.from
+    real.to - real.from <= longest.to - longest.from
   }
 }
 
@@ -131,11 +133,12 @@ pub proof fn missing_wind_hides_no_longer_closure(
   rule: Rule,
   period: Period,
   known: Wind,
-  longest: Closure,
+  longest: Period,
   actual: Wind,
 ) {
   require rule.apply(known, period).longest_closure() == longest
-  require rule.may_hide_longer(known, rule.apply(known, period)) == false
+  require marks.longest_may_be_longer(:bridge(rule, known, period), rule.apply(known, period))
+    == false
   require every reading in known.readings {
     any real in actual.readings {
       real.from == reading.from
@@ -146,7 +149,7 @@ pub proof fn missing_wind_hides_no_longer_closure(
   }
 
   claim if rule.apply(actual, period).longest_closure() is some(real) {
-    real.period.to - real.period.from <= longest.period.to - longest.period.from
+    real.to - real.from <= longest.to - longest.from
   }
 
   // What was on record as calm still is.
@@ -334,8 +337,7 @@ pub proof fn stricter_never_looks_better(
   claim outcome.losses.total().minutes.closed >= other.losses.total().minutes.closed
   claim outcome.losses.total().vehicles_delayed() >= other.losses.total().vehicles_delayed()
   claim if other.timeline.longest_closure() is some(shorter) {
-    outcome.timeline.longest_closure() is some(longer)
-      and longer.period.minutes() >= shorter.period.minutes()
+    outcome.timeline.longest_closure() is some(longer) and longer.minutes() >= shorter.minutes()
   }
 
   prove study.is_under(strict, outcome) and other_study.is_under(lenient, other)

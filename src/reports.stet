@@ -22,8 +22,8 @@ pub fn comparison(outcomes: [Outcome]) -> Grid {
       :time(outcome.losses.closed_in_rush()),
       if outcome.closed_with_ferry is some(minutes) { :time(minutes) } else { :blank },
       :number("{outcome.timeline.closures().size}"),
-      if longest is some(closure) { :time(closure.period.minutes()) } else { :blank },
-      if outcome.may_hide_longer is some(is_so) { yes_or_no(is_so) } else { :blank },
+      if longest is some(closure) { :time(closure.minutes()) } else { :blank },
+      if outcome.longest_may_be_longer is some(is_so) { yes_or_no(is_so) } else { :blank },
     ]
     name_cells(outcome.vehicle_class, outcome.crossing) + loss_cells(outcome.losses.total()) + cells
   })

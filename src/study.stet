@@ -5,8 +5,9 @@ import ./closures { CalmMinutes, Rule, ShortGapMinutes }
 import ./ferry { FerryLog }
 import ./limits { Limits }
 import ./losses { Losses }
+import ./marks { Closure }
 import ./source { Source }
-import ./timeline { Closure, Timeline }
+import ./timeline { Timeline }
 import ./traffic { Traffic }
 import ./wind { Wind }
 
@@ -48,8 +49,9 @@ pub data Outcome {
   losses: Losses,
   // The closed minutes in which the ferry was cancelled too. It's none if the study has no ferry.
   closed_with_ferry: Int?,
-  // Whether unknown time could hide a longer closure than the longest. It's none with no closure.
-  may_hide_longer: Bool?,
+  // Whether missing records could hide a longer closure than the longest. It's none with no
+  // closure.
+  longest_may_be_longer: Bool?,
 }
 
 // A policy has another's name, or doesn't name the same vehicle classes as the traffic.
@@ -94,6 +96,11 @@ pub fn Study.compare(self) -> List<Outcome> {
     }
   }
 
+  // They're in the order of the routes, as the lists of closures are.
+  claim if succeeds and @routes(@ferry_timeline()) returns routes {
+    result.size == routes.size and every i, outcome in result { @is_on_route(routes[i], outcome) }
+  }
+
   ferry = @ferry_timeline()
   @routes(ferry).map(route => @measure(route, ferry))
 }
@@ -101,28 +108,36 @@ pub fn Study.compare(self) -> List<Outcome> {
 // One vehicle class's closures on one crossing.
 pub data ClosureList { crossing: Crossing, vehicle_class: Text, closures: List<Closure> }
 
-pub spec fn ClosureList.is_of(self, outcome: Outcome) -> Bool {
-  @crossing == outcome.crossing
-    and @vehicle_class == outcome.vehicle_class
-    and @closures == outcome.timeline.closures()
+// The list has the closures of the outcome's class and crossing, each with its own mark.
+pub spec fn Study.lists(self, list: ClosureList, outcome: Outcome) -> Bool {
+  is_on_ferry =
+    @is_on_ferry(outcome) and marks.are_closures_of(:ferry(outcome.timeline), list.closures)
+  is_on_bridge = any policy in @policies {
+    @is_under(policy, outcome)
+      and policy.limits.get(outcome.vehicle_class) is some(limits)
+      and marks.are_closures_of(@bridge_for(policy, limits), list.closures)
+  }
+
+  list.crossing == outcome.crossing
+    and list.vehicle_class == outcome.vehicle_class
+    and (is_on_ferry or is_on_bridge)
 }
 
-// The closures of each of the comparison's outcomes, in their order. They're marked as if no gap
-// were short, since a gale in one would have closed the bridge for a calm period that the outcome's
-// timeline shows as open. Short gaps change no closed minute.
-pub fn Study.list_closures(take self) -> List<ClosureList> {
-  claim if Study { ..old self, short_gap_minutes: 0 }.compare() returns outcomes {
+// The closures of each of the comparison's outcomes, in their order.
+pub fn Study.list_closures(self) -> List<ClosureList> {
+  claim if @compare() returns outcomes {
     succeeds
       and result.size == outcomes.size
-      and every i, list in result { list.is_of(outcomes[i]) }
+      and every i, list in result { @lists(list, outcomes[i]) }
   } else {
     fails
   }
 
-  Study { ..self, short_gap_minutes: 0 }.compare().map(outcome => ClosureList {
-    crossing: outcome.crossing,
-    vehicle_class: outcome.vehicle_class,
-    closures: outcome.timeline.closures(),
+  ferry = @ferry_timeline()
+  @routes(ferry).map(route => ClosureList {
+    crossing: route.crossing,
+    vehicle_class: route.vehicle_class,
+    closures: marks.closures(route.source),
   })
 }
 
@@ -182,6 +197,10 @@ pub spec fn Study.rule_for(self, policy: Policy, limits: Limits) -> Rule {
   Rule { limits, calm_minutes: policy.calm_minutes, short_gap_minutes: @short_gap_minutes }
 }
 
+pub spec fn Study.bridge_for(self, policy: Policy, limits: Limits) -> Source {
+  :bridge(@rule_for(policy, limits), @wind, @calendar.period)
+}
+
 // Each minute follows from the wind, the study's short gaps, the policy's calm period and its
 // limits for the outcome's class.
 pub spec fn Study.is_under(self, policy: Policy, outcome: Outcome) -> Bool {
@@ -191,8 +210,8 @@ pub spec fn Study.is_under(self, policy: Policy, outcome: Outcome) -> Bool {
     and every minute in @calendar.period.from..@calendar.period.to {
       rule.agrees(@wind, minute, outcome.timeline.state_at(minute))
     }
-    and outcome.may_hide_longer == outcome.timeline.longest_closure()
-      .map(longest => rule.leaves_room(@wind, outcome.timeline, longest))
+    and outcome.longest_may_be_longer == outcome.timeline.longest_closure()
+      .map(longest => marks.longest_is_in_doubt(@bridge_for(policy, limits), longest))
 }
 
 pub spec fn Study.is_on_ferry(self, outcome: Outcome) -> Bool {
@@ -201,8 +220,8 @@ pub spec fn Study.is_on_ferry(self, outcome: Outcome) -> Bool {
     and every minute in @calendar.period.from..@calendar.period.to {
       outcome.timeline.state_at(minute) == log.state_at(minute)
     }
-    and outcome.may_hide_longer == outcome.timeline.longest_closure()
-      .map(longest => outcome.timeline.may_have_longer_than(longest))
+    and outcome.longest_may_be_longer == outcome.timeline.longest_closure()
+      .map(longest => marks.longest_is_in_doubt(:ferry(outcome.timeline), longest))
 }
 
 // The losses are those of the outcome's own timeline, with its own class's traffic.
@@ -325,24 +344,26 @@ fn Study.routes(self, ferry: Timeline?) -> List<Route> {
   routes
 }
 
+spec fn Study.is_on_route(self, route: Route, outcome: Outcome) -> Bool {
+  outcome.crossing == route.crossing
+    and outcome.vehicle_class == route.vehicle_class
+    and route.source.gives(outcome.timeline)
+    and (route.crossing != :ferry or @is_on_ferry(outcome))
+    and every policy in @policies {
+      if @is_route_under(policy, route) { @is_under(policy, outcome) }
+    }
+}
+
 fn Study.measure(self, route: Route, ferry: Timeline?) -> Outcome {
   proved require @is_ferry(ferry) and @traffic.has(route.vehicle_class)
   proved require route.is_on(ferry) or any policy in @policies { @is_route_under(policy, route) }
 
-  claim result.crossing == route.crossing and result.vehicle_class == route.vehicle_class
+  claim @is_on_route(route, result)
   claim @adds_up(result) and @has_figures(result) and @has_time_with_ferry(result)
-  claim if route.is_on(ferry) { @is_on_ferry(result) }
-  claim every policy in @policies {
-    if @is_route_under(policy, route) { @is_under(policy, result) }
-  }
 
   timeline = route.source.timeline()
   proof timeline.counts_fill(timeline.from, timeline.to)
-  may_hide_longer = match route.source {
-    :bridge(rule, wind, _) => rule.may_hide_longer(wind, timeline)
-    :ferry(_) => timeline.longest_closure().map(longest => timeline.may_have_longer_than(longest))
-  }
-
+  longest_may_be_longer = marks.longest_may_be_longer(route.source, timeline)
   losses = Losses.new(timeline, @calendar, @traffic[route.vehicle_class])
   closed_with_ferry = ferry.map(other => timeline.closed_with(other))
   Outcome {
@@ -351,6 +372,6 @@ fn Study.measure(self, route: Route, ferry: Timeline?) -> Outcome {
     timeline,
     losses,
     closed_with_ferry,
-    may_hide_longer,
+    longest_may_be_longer,
   }
 }

@@ -116,11 +116,12 @@ test "a study's short gaps apply to each class, and not to the ferry" {
 
 test "the longest closure isn't certain if a gale in a short gap would have made a longer one" {
   // The closure lasts 180 minutes. A gale in the gap would have closed the gap and 120 more.
-  (from, to, may_hide_longer) = each((900, 960, false), (900, 961, true), (670, 680, true))
+  (from, to, is_in_doubt) = each((900, 960, false), (900, 961, true), (670, 680, true))
   outcomes = day_with_gap(from, to).compare()
-  expect outcomes[0].timeline.closures().map(each => (each.period.minutes(), each.may_be_longer))
-    == [(180, false)]
-  expect outcomes.map(outcome => outcome.may_hide_longer) == [may_hide_longer, false, none, false]
+  bridge = outcomes[0].timeline
+  expect bridge.closures().map(closure => closure.minutes()) == [180]
+  expect bridge.spans[..3].map(span => span.state) == [:open, :closed, :open]
+  expect outcomes.map(outcome => outcome.longest_may_be_longer) == [is_in_doubt, false, none, false]
 }
 
 type Breeze = Int where 18 <= it <= 22
@@ -150,6 +151,6 @@ test "a lower limit never looks better in the comparison" (
   [low, high, ..] = study.compare() else panic("each policy has an outcome for cars")
   expect low.losses.total().minutes.closed >= high.losses.total().minutes.closed
   expect low.losses.total().vehicles_delayed() >= high.losses.total().vehicles_delayed()
-  expect (low.timeline.longest_closure()?.period.minutes() else 0)
-    >= (high.timeline.longest_closure()?.period.minutes() else 0)
+  expect (low.timeline.longest_closure()?.minutes() else 0)
+    >= (high.timeline.longest_closure()?.minutes() else 0)
 }

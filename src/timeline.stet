@@ -116,68 +116,50 @@ pub fn Timeline.tally(self, part: Period) -> Tally {
   tally
 }
 
-// `may_be_longer` says that it borders on unknown time, or on an end of the timeline. A timeline
-// doesn't know of short gaps, so on a bridge that has them take the mark from
-// `Study.list_closures`.
-pub data Closure { period: Period, may_be_longer: Bool }
-
 pub spec fn Timeline.is_closed_throughout(self, from: Int, to: Int) -> Bool {
   from < to and every minute in from..to { @state_at(minute) == :closed }
 }
 
 // A closure is an unbroken run of closed minutes that can't be made longer at either end.
-pub spec fn Timeline.has_closure(self, closure: Closure) -> Bool {
-  (before, after) = (@state_at(closure.period.from - 1), @state_at(closure.period.to))
-  @from <= closure.period.from
-    and closure.period.to <= @to
-    and @is_closed_throughout(closure.period.from, closure.period.to)
-    and before != :closed
-    and after != :closed
-    and closure.may_be_longer == (before == :unknown or after == :unknown)
+pub spec fn Timeline.has_closure(self, closure: Period) -> Bool {
+  @from <= closure.from
+    and closure.to <= @to
+    and @is_closed_throughout(closure.from, closure.to)
+    and @state_at(closure.from - 1) != :closed
+    and @state_at(closure.to) != :closed
 }
 
-pub fn Timeline.closures(self) -> List<Closure> {
+pub fn Timeline.closures(self) -> List<Period> {
   claim every closure in result { @has_closure(closure) }
 
   // Each closed minute is in just one of them, and they're in order.
   claim every minute: Int {
     if @state_at(minute) == :closed {
-      any closure in result { closure.period.from <= minute < closure.period.to }
+      any closure in result { closure.from <= minute < closure.to }
     }
   }
 
   claim every i in 0..result.size {
-    every j in 0..i { result[j].period.to <= result[i].period.from }
+    every j in 0..i { result[j].to <= result[i].from }
   }
 
-  var closures = List<Closure>()
+  var closures = List<Period>()
   for index, span in @spans {
-    invariant index == @spans.size
-      or every closure in closures { closure.period.to <= @spans[index].from }
+    invariant index == @spans.size or every closure in closures { closure.to <= @spans[index].from }
 
     if span.state != :closed { continue }
     proof states_around_span(self, index)
-    period = Period { from: span.from, to: span.to }
-    is_whole = @spans.get(index - 1)?.state == :open and @spans.get(index + 1)?.state == :open
-    closures.push(Closure { period, may_be_longer: not is_whole })
+    closures.push(Period { from: span.from, to: span.to })
   }
 
   // Each closed minute is in a closed span, and the loop listed all of those.
-  prove every minute: Int {
-    if @state_at(minute) == :closed {
-      any span in @spans { span.from <= minute < span.to and span.state == :closed }
-    }
-  } by {
-    span_of_state(@spans, minute)
-  }
+  proof @closed_minutes_have_spans()
 
   closures
 }
 
-// The longest on record. Of several that are equally long, this is the first. To learn whether
-// unknown time could hide a longer one, pass it to `may_have_longer_than`, or on a bridge
-// with short gaps ask `Rule.may_hide_longer`.
-pub fn Timeline.longest_closure(self) -> Closure? {
+// The longest on record. Of several that are equally long, this is the first.
+pub fn Timeline.longest_closure(self) -> Period? {
   claim (result is none) == every minute in @from..@to { @state_at(minute) != :closed }
   claim if result is some(longest) { @has_closure(longest) }
 
@@ -185,9 +167,8 @@ pub fn Timeline.longest_closure(self) -> Closure? {
   claim if result is some(longest) {
     every run: Period {
       if @is_closed_throughout(run.from, run.to) {
-        run.to - run.from < longest.period.to - longest.period.from
-          or (run.to - run.from == longest.period.to - longest.period.from
-            and longest.period.from <= run.from)
+        run.to - run.from < longest.to - longest.from
+          or (run.to - run.from == longest.to - longest.from and longest.from <= run.from)
       }
     }
   }
@@ -197,28 +178,22 @@ pub fn Timeline.longest_closure(self) -> Closure? {
   // Any run of closed minutes lies within one closure.
   prove every run: Period {
     if @is_closed_throughout(run.from, run.to) {
-      any closure in closures {
-        closure.period.from <= run.from and run.to <= closure.period.to
-      }
+      any closure in closures { closure.from <= run.from and run.to <= closure.to }
     }
   }
 
-  closures.min_by(closure => -closure.period.minutes())
+  closures.min_by(closure => -closure.minutes())
 }
 
 pub spec fn Timeline.is_never_open(self, from: Int, to: Int) -> Bool {
   @from <= from and to <= @to and every minute in from..to { @state_at(minute) != :open }
 }
 
-// Whether this closure may be longer, or there's room for a longer one anywhere in the timeline.
-pub fn Timeline.may_have_longer_than(self, closure: Closure) -> Bool {
-  claim result
-    == (closure.may_be_longer or any run: Period {
-      @is_never_open(run.from, run.to)
-        and run.to - run.from > closure.period.to - closure.period.from
-    })
-
-  if closure.may_be_longer { return true }
+// Whether more than this many minutes in a row are closed or unknown.
+pub fn Timeline.has_stretch_not_open(self, longer_than: Size) -> Bool {
+  claim result == any run: Period {
+    @is_never_open(run.from, run.to) and run.to - run.from > longer_than
+  }
 
   // The start of the latest stretch with no open minute.
   var since = @from
@@ -228,7 +203,7 @@ pub fn Timeline.may_have_longer_than(self, closure: Closure) -> Bool {
     invariant @is_never_open(since, @spans.get(index)?.from else @to)
     invariant every run: Period {
       if @is_never_open(run.from, run.to) and run.to <= (@spans.get(index)?.from else @to) {
-        run.to - run.from <= closure.period.to - closure.period.from
+        run.to - run.from <= longer_than
       }
     }
 
@@ -237,7 +212,7 @@ pub fn Timeline.may_have_longer_than(self, closure: Closure) -> Bool {
       since = span.to
     } else {
       stretch = Period { from: since, to: span.to }
-      if stretch.minutes() > closure.period.minutes() { return true }
+      if stretch.minutes() > longer_than { return true }
     }
   }
 

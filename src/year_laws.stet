@@ -3,7 +3,7 @@ import ./laws { is_named_for, is_no_more_open }
 import ./means { Average }
 import ./period { Period }
 import ./study { Outcome, Policy, Study }
-import ./timeline { Closure, State, Timeline }
+import ./timeline { State, Timeline }
 import ./years { Annual, History, RatedYear }
 
 // The years' open, closed and unknown minutes, and their closures, add up exactly to the
@@ -24,7 +24,7 @@ pub proof fn years_add_up(study: Study, history: History, state: State) {
 proof fn sums_of_parts(
   annuals: [Annual],
   timeline: Timeline,
-  closures: [Closure],
+  closures: [Period],
   to: Int,
   state: State,
 ) {
@@ -39,7 +39,7 @@ proof fn sums_of_parts(
   claim annuals.sum(year => year.losses.minutes_in_all(state))
     == timeline.count(state, timeline.from, to)
   claim annuals.sum(year => year.closures)
-    == closures.count(closure => timeline.from <= closure.period.from < to)
+    == closures.count(closure => timeline.from <= closure.from < to)
 
   if annuals.last() is some(last) {
     sums_of_parts(annuals[..annuals.size - 1], timeline, closures, last.period.from, state)

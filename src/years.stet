@@ -3,7 +3,7 @@ import ./calendar { Season, Year }
 import ./losses { Losses }
 import ./period { Minute, Period, fill }
 import ./study { Outcome, RecordedPercent, Study }
-import ./timeline { Closure, State, Timeline }
+import ./timeline { State, Timeline }
 
 pub type Cover = part | thin | good
 
@@ -101,8 +101,8 @@ pub spec fn Annual.has_minutes_of(self, timeline: Timeline) -> Bool {
 }
 
 // Its minutes and closures are those that the timeline has in its period.
-pub spec fn Annual.has_counts_of(self, timeline: Timeline, closures: [Closure]) -> Bool {
-  @closures == closures.count(closure => @period.from <= closure.period.from < @period.to)
+pub spec fn Annual.has_counts_of(self, timeline: Timeline, closures: [Period]) -> Bool {
+  @closures == closures.count(closure => @period.from <= closure.from < @period.to)
     and @has_minutes_of(timeline)
 }
 
@@ -150,15 +150,15 @@ pub fn measure(study: Study, outcome: Outcome, years: [RatedYear]) -> List<Annua
   })
 }
 
-fn count_starting_in(closures: [Closure], period: Period) -> Int {
+fn count_starting_in(closures: [Period], period: Period) -> Int {
   proved require every i in 0..closures.size {
-    every j in 0..i { closures[j].period.from <= closures[i].period.from }
+    every j in 0..i { closures[j].from <= closures[i].from }
   }
 
-  claim result == closures.count(closure => period.from <= closure.period.from < period.to)
+  claim result == closures.count(closure => period.from <= closure.from < period.to)
 
-  first = closures.partition_point(closure => closure.period.from < period.from)
-  end = closures.partition_point(closure => closure.period.from < period.to)
+  first = closures.partition_point(closure => closure.from < period.from)
+  end = closures.partition_point(closure => closure.from < period.to)
   end - first
 }
 

@@ -150,8 +150,8 @@ test "wherever a study starts and ends, its years add up to its comparison" (
     }
 
     closures = outcome.timeline.closures()
-    dates_hit = Set.of(closures.flat_map(closure => List.filled_by(closure.period.minutes(), at => {
-      clocks.to_local(calendar.moment_of(closure.period.from + at)).date
+    dates_hit = Set.of(closures.flat_map(closure => List.filled_by(closure.minutes(), at => {
+      clocks.to_local(calendar.moment_of(closure.from + at)).date
     })))
 
     expect years.sum(year => year.losses.total().delayed_parts) == total.delayed_parts

@@ -17,7 +17,17 @@ proof fn span_of_state(spans: [Span], minute: Int) {
   if not spans.is_empty() { span_of_state(spans[..spans.size - 1], minute) }
 }
 
-proof fn states_around_span(timeline: Timeline, at: Int) {
+pub proof fn Timeline.closed_minutes_have_spans(self) {
+  claim every minute: Int {
+    if @state_at(minute) == :closed {
+      any span in @spans { span.from <= minute < span.to and span.state == :closed }
+    }
+  } by {
+    span_of_state(@spans, minute)
+  }
+}
+
+pub proof fn states_around_span(timeline: Timeline, at: Int) {
   require 0 <= at < timeline.spans.size
 
   spec span = timeline.spans[at]
