@@ -244,7 +244,7 @@ and printing.
   changes a year's cover. Nor does a longer calm period.
 - Cover and days hit follow the rules under [Each year](#each-year).
 - Each mean is the exact sum of its years' figures, divided and rounded once. That it starts from the
-  right figures is proved for closed time, unknown time and days hit, and only tested for the rest.
+  right figures is proved for closed time, unknown time, closures and days hit, and only tested for the rest.
 - The worst year is the first of those with the most closed time.
 
 ## What's only tested
@@ -256,7 +256,7 @@ and printing.
   proved that its hours, its days and its years each cover the study with no gap or overlap.
 - When a year starts, its name and whether it's whole.
 - A single year's vehicles delayed and time in rush, and so their means too.
-- That the mean uses each year's own count of closures, and has every row, in order.
+- That the mean has every row, in order.
 - The order of the outcomes, and which record or class a refusal names.
 - The printed reports, including *percent closed*, and adding up the seasons for *in rush*.
 

@@ -33,7 +33,11 @@ proof fn sums_of_parts(
     year.period.from == (annuals.get(i - 1)?.period.to else timeline.from)
   }
 
-  require every year in annuals { year.has_counts_of(timeline, closures) }
+  require every year in annuals {
+    year.losses.minutes_in_all(state) == timeline.count(state, year.period.from, year.period.to)
+      and year.closures
+        == closures.count(closure => year.period.from <= closure.from < year.period.to)
+  }
 
   claim timeline.from <= to
   claim annuals.sum(year => year.losses.minutes_in_all(state))

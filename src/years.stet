@@ -94,43 +94,38 @@ pub data Annual {
   days_hit: Int,
 }
 
-pub spec fn Annual.has_minutes_of(self, timeline: Timeline) -> Bool {
-  every state: State {
-    @losses.minutes_in_all(state) == timeline.count(state, @period.from, @period.to)
-  }
-}
-
-// Its minutes and closures are those that the timeline has in its period.
-pub spec fn Annual.has_counts_of(self, timeline: Timeline, closures: [Period]) -> Bool {
-  @closures == closures.count(closure => @period.from <= closure.from < @period.to)
-    and @has_minutes_of(timeline)
-}
-
+// Each of its fields is that of the outcome in this year. Of its losses, that's only said of the
+// total minutes. Its vehicles delayed and its time in rush are left to the tests.
 pub spec fn Annual.is_of(self, rated: RatedYear, outcome: Outcome) -> Bool {
-  days_hit = rated.year.days.count(
-    day => outcome.timeline.count(:closed, day.period.from, day.period.to) > 0
-  )
+  (year, timeline) = (rated.year, outcome.timeline)
   has_cover = if outcome.crossing == :ferry {
     rated.ferry == @cover
   } else {
     rated.bridge == @cover
   }
 
-  @name == rated.year.name and @period == rated.year.period and @days_hit == days_hit and has_cover
+  has_minutes = every state: State {
+    @losses.minutes_in_all(state) == timeline.count(state, @period.from, @period.to)
+  }
+
+  closures = timeline.closures().count(closure => @period.from <= closure.from < @period.to)
+  days_hit = year.days.count(day => timeline.count(:closed, day.period.from, day.period.to) > 0)
+  @name == year.name
+    and @period == year.period
+    and has_cover
+    and has_minutes
+    and @closures == closures
+    and @days_hit == days_hit
 }
 
+// There's one for each of the years, in their order.
 pub spec fn are_of(annuals: [Annual], years: [RatedYear], outcome: Outcome) -> Bool {
-  annuals.size == years.size and every i, annual in annuals {
-    annual.is_of(years[i], outcome) and annual.has_minutes_of(outcome.timeline)
-  }
+  annuals.size == years.size and every i, annual in annuals { annual.is_of(years[i], outcome) }
 }
 
 // Measures one of the study's outcomes in each of these years.
 pub fn measure(study: Study, outcome: Outcome, years: [RatedYear]) -> List<Annual> {
   claim are_of(result, years, outcome)
-  claim every annual in result {
-    annual.has_counts_of(outcome.timeline, outcome.timeline.closures())
-  }
 
   traffic = study.traffic.get(outcome.vehicle_class) else panic("the outcome is the study's")
   closures = outcome.timeline.closures()
