@@ -15,6 +15,26 @@ pub spec fn FerryLog.state_at(self, minute: Int) -> State {
   if @cancellations.any(each => each.from <= minute < each.to) { :closed } else { :open }
 }
 
+// How many of the minutes in `from..to` the log knows of, counted one at a time.
+pub spec fn FerryLog.count_on_record(self, from: Int, to: Int) -> Int {
+  range_list(from, to).count(minute => @state_at(minute) != :unknown)
+}
+
+pub fn FerryLog.minutes_on_record(self, period: Period) -> Int {
+  claim result == @count_on_record(period.from, period.to)
+
+  proof count_is_overlap(self, period.from, period.to)
+  max(min(@kept.to, period.to) - max(@kept.from, period.from), 0)
+}
+
+proof fn count_is_overlap(log: FerryLog, from: Int, to: Int) {
+  require from <= to
+  claim log.count_on_record(from, to) == max(min(log.kept.to, to) - max(log.kept.from, from), 0)
+  decreases to - from
+
+  if from < to { count_is_overlap(log, from, to - 1) }
+}
+
 pub fn FerryLog.timeline(self, period: Period) -> Timeline {
   claim result.from == period.from and result.to == period.to
   claim every minute in period.from..period.to { result.state_at(minute) == @state_at(minute) }

@@ -3,7 +3,6 @@
 must only panic explicitly
 
 import ./period { Minute, Period, forever }
-import ./timeline { Timeline }
 
 // In metres per second. A limit may be any of these.
 pub type Speed = Decimal(2) where 0 <= it <= 120
@@ -119,25 +118,44 @@ pub spec fn Wind.has_short_gap_at(self, minute: Int, longest: Int) -> Bool {
   }
 }
 
-// Returns a timeline that's open in each minute that has a reading, and unknown in the others.
-pub fn Wind.on_record(self, period: Period) -> Timeline {
-  claim result.from == period.from and result.to == period.to
-  claim every minute in period.from..period.to {
-    (result.state_at(minute) != :unknown) == @has_reading_at(minute)
+// How many of the minutes in `from..to` have a reading, counted one at a time.
+pub spec fn Wind.count_on_record(self, from: Int, to: Int) -> Int {
+  range_list(from, to).count(minute => @has_reading_at(minute))
+}
+
+pub fn Wind.minutes_on_record(self, period: Period) -> Int {
+  claim result == @count_on_record(period.from, period.to)
+
+  var minutes = 0, now = period.from
+  first = @readings.partition_point(reading => reading.to <= period.from)
+  for at in first..@readings.size {
+    // The readings before this one have been counted, and they reach up to `now`.
+    invariant period.from <= now <= period.to and 0 <= minutes <= now - period.from
+    invariant minutes == @count_on_record(period.from, now)
+    invariant every i in 0..at { min(@readings[i].to, period.to) <= now }
+    invariant at == first or now <= @readings[at - 1].to
+    invariant at > first or now == period.from
+
+    reading = @readings[at]
+    if reading.from >= period.to { break }
+    (from, to) = (max(reading.from, now), min(reading.to, period.to))
+    proof count_in_run(self, period.from, now, from, false)
+    proof count_in_run(self, period.from, from, to, true)
+    minutes += to - from
+    now = to
   }
 
-  var timeline = Timeline.new(period.from)
-  for index, reading in @readings {
-    invariant every minute in period.from..timeline.to {
-      (timeline.state_at(minute) != :unknown) == @has_reading_at(minute)
-    }
+  proof count_in_run(self, period.from, now, period.to, false)
+  minutes
+}
 
-    invariant every i in 0..index { min(@readings[i].to, period.to) <= timeline.to }
+// The minutes in `from..to` are all on record, or none of them is.
+proof fn count_in_run(wind: Wind, start: Int, from: Int, to: Int, is_on_record: Bool) {
+  require start <= from <= to
+  require every minute in from..to { wind.has_reading_at(minute) == is_on_record }
+  claim wind.count_on_record(start, to) - wind.count_on_record(start, from)
+    == if is_on_record { to - from } else { 0 }
+  decreases to - from
 
-    timeline.extend(min(reading.from, period.to), :unknown)
-    timeline.extend(min(reading.to, period.to), :open)
-  }
-
-  timeline.extend(period.to, :unknown)
-  timeline
+  if from < to { count_in_run(wind, start, from, to - 1, is_on_record) }
 }

@@ -61,7 +61,8 @@ test "a minute is on record if it has a speed, with or without a direction" {
     record(28, 5),
     record(50, 5),
   ]
-  spans = Wind.new(records, 10).on_record(Period { from: 0, to: 30 }).spans
-  expect spans.map(span => "{span.state} to {span.to}")
-    == ["open to 5", "unknown to 10", "open to 14", "unknown to 28", "open to 30"]
+  wind = Wind.new(records, 10)
+  on_record = List.filled_by(30, at => wind.minutes_on_record(Period { from: at, to: at + 1 }))
+  expect on_record.map(count => "{count}").join("") == "111110000011110000000000000011"
+  expect wind.minutes_on_record(Period { from: 0, to: 30 }) == 5 + 4 + 2
 }

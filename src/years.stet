@@ -1,42 +1,63 @@
 // Cuts a study into years, says which of them can be trusted, and measures each.
 import ./calendar { Season, Year }
+import ./ferry { FerryLog }
 import ./losses { Losses }
 import ./period { Minute, Period, fill }
 import ./study { Outcome, RecordedPercent, Study }
-import ./timeline { State, Timeline }
+import ./timeline { State }
+import ./wind { Wind }
 
 pub type Cover = part | thin | good
 
-// `records` is unknown in just the minutes that aren't on record.
-pub spec fn Cover.describes(self, year: Year, records: Timeline, min_percent: Int) -> Bool {
-  has_thin_season = any season: Season { lacks_records(year, season, records, min_percent) }
+// What a crossing's cover goes by.
+pub type Logbook = wind(read Wind) | ferry(read FerryLog)
+
+pub spec fn Logbook.count_on_record(self, period: Period) -> Int {
+  match self {
+    :wind(wind) => wind.count_on_record(period.from, period.to)
+    :ferry(log) => log.count_on_record(period.from, period.to)
+  }
+}
+
+fn Logbook.minutes_on_record(self, period: Period) -> Int {
+  claim result == @count_on_record(period)
+
+  match self {
+    :wind(wind) => wind.minutes_on_record(period)
+    :ferry(log) => log.minutes_on_record(period)
+  }
+}
+
+pub spec fn Cover.describes(self, year: Year, logbook: Logbook, min_percent: Int) -> Bool {
+  has_thin_season = any season: Season { lacks_records(year, season, logbook, min_percent) }
   (self == :part) != year.is_whole and (self == :thin) == (year.is_whole and has_thin_season)
 }
 
-pub spec fn lacks_records(year: Year, season: Season, records: Timeline, min_percent: Int) -> Bool {
+pub spec fn lacks_records(year: Year, season: Season, logbook: Logbook, min_percent: Int) -> Bool {
   days = year.days.filter(day => day.season == season)
-  missing = days.sum(day => records.count(:unknown, day.period.from, day.period.to))
-  100 * missing > (100 - min_percent) * days.sum(day => day.period.to - day.period.from)
+  minutes = days.sum(day => day.period.to - day.period.from)
+  missing = minutes - days.sum(day => logbook.count_on_record(day.period))
+  100 * missing > (100 - min_percent) * minutes
 }
 
-fn cover_of(year: Year, records: Timeline, min_percent: RecordedPercent) -> Cover {
-  claim result.describes(year, records, min_percent)
+fn cover_of(year: Year, logbook: Logbook, min_percent: RecordedPercent) -> Cover {
+  claim result.describes(year, logbook, min_percent)
 
   if not year.is_whole { return :part }
   for season in Season.all {
-    if is_thin(year, season, records, min_percent) { return :thin }
+    if is_thin(year, season, logbook, min_percent) { return :thin }
   }
 
   :good
 }
 
-fn is_thin(year: Year, season: Season, records: Timeline, min_percent: RecordedPercent) -> Bool {
-  claim result == lacks_records(year, season, records, min_percent)
+fn is_thin(year: Year, season: Season, logbook: Logbook, min_percent: RecordedPercent) -> Bool {
+  claim result == lacks_records(year, season, logbook, min_percent)
 
   days = year.days.filter(day => day.season == season)
   minutes = days.sum(day => day.period.minutes())
-  missing = days.sum(day => records.tally(day.period).unknown)
-  100 * (minutes - missing) < min_percent * minutes
+  on_record = days.sum(day => logbook.minutes_on_record(day.period))
+  100 * on_record < min_percent * minutes
 }
 
 // A year with its cover on each crossing. `ferry` is none if the study has no ferry.
@@ -53,32 +74,22 @@ pub fn rate(study: Study) -> List<RatedYear> {
   )
 
   claim every rated in result {
-    rated.bridge.describes(
-      rated.year,
-      study.wind.on_record(study.calendar.period),
-      study.min_recorded_percent,
-    )
+    rated.bridge.describes(rated.year, :wind(study.wind), study.min_recorded_percent)
   }
 
   claim every rated in result {
     if study.ferry is some(log) {
       rated.ferry is some(cover)
-        and cover.describes(
-          rated.year,
-          log.timeline(study.calendar.period),
-          study.min_recorded_percent,
-        )
+        and cover.describes(rated.year, :ferry(log), study.min_recorded_percent)
     } else {
       rated.ferry is none
     }
   }
 
-  wind = study.wind.on_record(study.calendar.period)
-  ferry = study.ferry.map(log => log.timeline(study.calendar.period))
   study.calendar.years(study.year_first_month).map(year => RatedYear {
     year,
-    bridge: cover_of(year, wind, study.min_recorded_percent),
-    ferry: ferry.map(records => cover_of(year, records, study.min_recorded_percent)),
+    bridge: cover_of(year, :wind(study.wind), study.min_recorded_percent),
+    ferry: study.ferry.map(log => cover_of(year, :ferry(log), study.min_recorded_percent)),
   })
 }
 

@@ -1,6 +1,5 @@
-import ./ferry { FerryLog }
 import ./samples { between, cancelled, days, study_of }
-import ./wind { Record, RecordedSpeed, Wind }
+import ./wind { Record, RecordedSpeed }
 
 fn covers(study: Study) -> List<Cover> { rate(study).map(rated => rated.bridge) }
 
