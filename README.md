@@ -180,7 +180,7 @@ test "ten minutes of westerly gale close the bridge for forty" {
 ## What's proved
 The proofs start from the plan, records, traffic and cancellations as they were read, and end at the
 outcomes, lists, years and means that the library returns. They're in src/laws.stet,
-src/year_laws.stet, src/gap_laws.stet and the claims beside the code. They take the calendar's days,
+src/gap_laws.stet, src/short_gap_laws.stet, src/year_laws.stet and the claims beside the code. They take the calendar's days,
 hours, seasons and years as given, since those are [only tested](#whats-only-tested), as are reading
 and printing.
 

@@ -1,14 +1,15 @@
-// What the study group can rely on, proved of the real functions. None of this is compiled.
+// The spec's three rules, and the way from the records to a minute's state, proved of the real
+// functions. The other files of laws are about gaps, short gaps and years. None of this is
+// compiled.
 import ./calendar { Calendar }
 import ./closures { Rule }
-import ./ferry { FerryLog }
 import ./losses { Losses, delayed_in }
-import ./marks
 import ./period { Period }
 import ./study { Outcome, Policy, Study }
 import ./timeline { Timeline }
 import ./traffic { Traffic }
 import ./wind { Record, RecordMinutes, Wind }
+import ./short_gap_laws
 
 // A minute has a reading just when its latest record is fresh and has a speed, and then the reading
 // is that record's wind.
@@ -107,119 +108,11 @@ pub spec fn is_no_more_open(a: Timeline, b: Timeline, minute: Int) -> Bool {
     and (a.state_at(minute) != :open or b.state_at(minute) == :open)
 }
 
-// If the longest closure is called certain, nothing in the unknown time could have made a longer
-// one. `actual` is what really happened, on the bridge or the ferry, with any state in an unknown
-// minute.
-pub proof fn unknown_time_hides_no_longer_closure(
-  known: Timeline,
-  longest: Period,
-  actual: Timeline,
-) {
-  require known.longest_closure() == longest
-  require marks.longest_may_be_longer(:ferry(known), known) == false
-  require actual.from == known.from and actual.to == known.to
-  require every minute in known.from..known.to {
-    known.state_at(minute) == :unknown or actual.state_at(minute) == known.state_at(minute)
-  }
-
-  claim if actual.longest_closure() is some(real) {
-    real.to - real.from <= longest.to - longest.from
-  }
-}
-
-// Nor could any wind in the gaps, even with the calm period that it starts. `actual` has the known
-// readings and any others, and may have a direction where theirs is missing.
-pub proof fn missing_wind_hides_no_longer_closure(
-  rule: Rule,
-  period: Period,
-  known: Wind,
-  longest: Period,
-  actual: Wind,
-) {
-  require rule.apply(known, period).longest_closure() == longest
-  require marks.longest_may_be_longer(:bridge(rule, known, period), rule.apply(known, period))
-    == false
-  require every reading in known.readings {
-    any real in actual.readings {
-      real.from == reading.from
-        and real.to == reading.to
-        and real.speed == reading.speed
-        and (reading.direction is none or real.direction == reading.direction)
-    }
-  }
-
-  claim if rule.apply(actual, period).longest_closure() is some(real) {
-    real.to - real.from <= longest.to - longest.from
-  }
-
-  // What was on record as calm still is.
-  prove every minute: Int {
-    if rule.sees_calm(known, minute) { rule.sees_calm(actual, minute) }
-  }
-
-  prove every minute in period.from..period.to {
-    if rule.closes(actual, minute) { not rule.is_surely_open(known, minute) }
-  }
-}
-
 // The rest are about what the comparison returns, which is what the command prints.
 
 // The outcome is under the name of this policy, which is one of the study's.
 pub spec fn is_named_for(outcome: Outcome, policy: Policy, study: Study) -> Bool {
   outcome.crossing == :bridge(policy.name) and any own in study.policies { identical(own, policy) }
-}
-
-// The minute lies between two in which a record with a speed stands, with at most `longest` minutes
-// between them, and has no such record itself.
-pub spec fn is_in_short_gap(
-  records: [Record],
-  record_minutes: Int,
-  longest: Int,
-  minute: Int,
-) -> Bool {
-  not has_speed_at(records, record_minutes, minute) and any before in minute - longest..minute {
-    any after in minute + 1..before + longest + 2 {
-      has_speed_at(records, record_minutes, before) and has_speed_at(records, record_minutes, after)
-    }
-  }
-}
-
-pub spec fn has_speed_at(records: [Record], record_minutes: Int, minute: Int) -> Bool {
-  any record in records {
-    record.stands(records, record_minutes, minute) and record.speed is not none
-  }
-}
-
-// The gaps between readings that a rule takes for short are just the records' short gaps.
-pub proof fn short_gaps_are_the_records(
-  records: List<Record>,
-  record_minutes: RecordMinutes,
-  wind: Wind,
-  longest: Int,
-  minute: Int,
-) {
-  require Wind.new(records, record_minutes) returns made and made == wind
-
-  claim wind.has_short_gap_at(minute, longest)
-    == is_in_short_gap(records, record_minutes, longest, minute)
-
-  // The minutes with a reading are those in which a record with a speed stands.
-  prove every at: Int {
-    wind.has_reading_at(at) == has_speed_at(records, record_minutes, at)
-  } by {
-    each_minute_has_its_records_wind(records, record_minutes, wind, at)
-  }
-
-  // The readings on each side of a gap give the two minutes that it lies between.
-  prove every i in 1..wind.readings.size {
-    if wind.readings[i - 1].to <= minute < wind.readings[i].from
-        and wind.readings[i].from - wind.readings[i - 1].to <= longest {
-      is_in_short_gap(records, record_minutes, longest, minute)
-    }
-  } by {
-    prove has_speed_at(records, record_minutes, wind.readings[i - 1].to - 1)
-    prove has_speed_at(records, record_minutes, wind.readings[i].from)
-  }
 }
 
 // From the records to the comparison: an open minute has a fresh record whose speed is below the
@@ -241,7 +134,7 @@ pub proof fn comparison_is_open_only_after_calm_records(
   require minute - policy.calm_minutes <= earlier <= minute
   require outcome.timeline.state_at(minute) == :open
   require earlier == minute
-    or not is_in_short_gap(records, record_minutes, study.short_gap_minutes, earlier)
+    or not short_gap_laws.is_in_short_gap(records, record_minutes, study.short_gap_minutes, earlier)
 
   claim policy.limits.get(outcome.vehicle_class) is some(limits) and any record in records {
     record.stands(records, record_minutes, earlier)
@@ -255,7 +148,7 @@ pub proof fn comparison_is_open_only_after_calm_records(
 
   if policy.limits.get(outcome.vehicle_class) is some(limits) {
     // The rule saw a calm reading in that minute.
-    short_gaps_are_the_records(
+    short_gap_laws.short_gaps_are_the_records(
       records, record_minutes, study.wind, study.short_gap_minutes, earlier,
     )
     prove study.rule_for(policy, limits).sees_calm(study.wind, earlier)
@@ -295,21 +188,6 @@ pub proof fn comparison_is_closed_only_by_real_wind(
   if policy.limits.get(outcome.vehicle_class) is some(limits) {
     prove study.rule_for(policy, limits).closes(study.wind, minute)
   }
-}
-
-// The ferry is open or closed in every minute of its period, and in no other, whatever its log
-// lists.
-pub proof fn ferry_is_known_just_in_its_period(
-  study: Study,
-  log: FerryLog,
-  outcome: Outcome,
-  minute: Int,
-) {
-  require study.compare() returns outcomes and outcomes.has(outcome)
-  require study.ferry == log and outcome.crossing == :ferry
-  require study.calendar.period.from <= minute < study.calendar.period.to
-
-  claim (outcome.timeline.state_at(minute) != :unknown) == (log.kept.from <= minute < log.kept.to)
 }
 
 // With lower limits or a longer calm period, a class is closed for no less time, has no fewer
@@ -379,4 +257,20 @@ proof fn delays_no_fewer(a: Timeline, b: Timeline, hours: Calendar, traffic: Tra
   } by {
     closed_for_no_less(a, b, slot.period.from, slot.period.to)
   }
+}
+
+// The list has just the minutes that the comparison counts as closed.
+pub proof fn list_has_the_comparisons_closed_minutes(
+  study: Study,
+  outcome: Outcome,
+  list: study.ClosureList,
+  minute: Int,
+) {
+  require study.compare() returns outcomes and outcomes.has(outcome)
+  require study.list_closures() returns lists and lists.has(list)
+  require list.crossing == outcome.crossing and list.vehicle_class == outcome.vehicle_class
+  require study.calendar.period.from <= minute < study.calendar.period.to
+
+  claim (outcome.timeline.state_at(minute) == :closed)
+    == any closure in list.closures { closure.period.from <= minute < closure.period.to }
 }
