@@ -64,8 +64,21 @@ pub proof fn unknown_time_hides_no_longer_closure(
   }
 }
 
-// Nor could any wind in the gaps, even with the calm period that it starts. `actual` has the known
-// readings and any others, and may have a direction where theirs is missing.
+// `actual` could be what really blew. It has the known readings and any others, and may have a
+// direction where theirs is missing.
+pub spec fn could_be_actual(actual: Wind, known: Wind) -> Bool {
+  every reading in known.readings {
+    any real in actual.readings {
+      real.from == reading.from
+        and real.to == reading.to
+        and real.speed == reading.speed
+        and (reading.direction is none or real.direction == reading.direction)
+    }
+  }
+}
+
+// If a rule's longest closure is called certain, no wind in the gaps could have made a longer one,
+// even with the calm period that it starts. This is for a caller who applies a rule with no study.
 pub proof fn missing_wind_hides_no_longer_closure(
   rule: Rule,
   period: Period,
@@ -76,31 +89,17 @@ pub proof fn missing_wind_hides_no_longer_closure(
   require rule.apply(known, period).longest_closure() == longest
   require marks.longest_may_be_longer(:bridge(rule, known, period), rule.apply(known, period))
     == false
-  require every reading in known.readings {
-    any real in actual.readings {
-      real.from == reading.from
-        and real.to == reading.to
-        and real.speed == reading.speed
-        and (reading.direction is none or real.direction == reading.direction)
-    }
-  }
+  require could_be_actual(actual, known)
 
   claim if rule.apply(actual, period).longest_closure() is some(real) {
     real.to - real.from <= longest.to - longest.from
   }
 
-  // What was on record as calm still is.
-  prove every minute: Int {
-    if rule.sees_calm(known, minute) { rule.sees_calm(actual, minute) }
-  }
-
-  prove every minute in period.from..period.to {
-    if rule.closes(actual, minute) { not rule.is_surely_open(known, minute) }
-  }
+  more_wind_beats_no_certain_longest(rule, known, period, longest, rule, actual)
 }
 
-// If the comparison calls the longest closure certain, no wind in any gap, short or long, could
-// have made a longer one.
+// The same goes for the comparison's outcomes. Neither law says all of the other: only this one
+// says that the comparison marks each outcome by its own policy, class and wind.
 pub proof fn no_gap_hides_a_longer_closure(
   study: Study,
   policy: Policy,
@@ -112,14 +111,7 @@ pub proof fn no_gap_hides_a_longer_closure(
   require is_named_for(outcome, policy, study) and outcome.longest_may_be_longer == false
   require policy.limits.get(outcome.vehicle_class) == rule.limits
     and rule.calm_minutes == policy.calm_minutes
-  require every reading in study.wind.readings {
-    any real in actual.readings {
-      real.from == reading.from
-        and real.to == reading.to
-        and real.speed == reading.speed
-        and (reading.direction is none or real.direction == reading.direction)
-    }
-  }
+  require could_be_actual(actual, study.wind)
 
   claim outcome.timeline.longest_closure() is some(longest)
     and if rule.apply(actual, study.calendar.period).longest_closure() is some(real) {
@@ -128,7 +120,32 @@ pub proof fn no_gap_hides_a_longer_closure(
 
   prove study.is_under(policy, outcome) and study.has_figures(outcome)
 
-  more_wind_changes_nothing_sure(study.rule_for(policy, rule.limits), study.wind, rule, actual)
+  if outcome.timeline.longest_closure() is some(longest) {
+    spec known = study.rule_for(policy, rule.limits)
+    more_wind_beats_no_certain_longest(
+      known, study.wind, study.calendar.period, longest, rule, actual,
+    )
+  }
+}
+
+// This is the work of both laws above.
+proof fn more_wind_beats_no_certain_longest(
+  known: Rule,
+  wind: Wind,
+  period: Period,
+  longest: Period,
+  rule: Rule,
+  actual: Wind,
+) {
+  require known.limits == rule.limits and known.calm_minutes == rule.calm_minutes
+  require could_be_actual(actual, wind)
+  require not marks.longest_is_in_doubt(:bridge(known, wind, period), longest)
+
+  claim if rule.apply(actual, period).longest_closure() is some(real) {
+    real.to - real.from <= longest.to - longest.from
+  }
+
+  more_wind_changes_nothing_sure(known, wind, rule, actual)
 }
 
 // If the list says that a closure can't be longer, it starts and ends in the very same minutes
@@ -147,14 +164,7 @@ pub proof fn no_gap_lengthens_a_certain_closure(
     and any own in study.policies { identical(own, policy) }
   require policy.limits.get(list.vehicle_class) == rule.limits
     and rule.calm_minutes == policy.calm_minutes
-  require every reading in study.wind.readings {
-    any real in actual.readings {
-      real.from == reading.from
-        and real.to == reading.to
-        and real.speed == reading.speed
-        and (reading.direction is none or real.direction == reading.direction)
-    }
-  }
+  require could_be_actual(actual, study.wind)
 
   claim every minute in closure.period.from..closure.period.to { rule.closes(actual, minute) }
   claim not rule.closes(actual, closure.period.from - 1)
@@ -165,16 +175,11 @@ pub proof fn no_gap_lengthens_a_certain_closure(
   more_wind_changes_nothing_sure(study.rule_for(policy, rule.limits), study.wind, rule, actual)
 }
 
+// Whatever blew in the gaps, a closed minute stays closed and a surely open one is never closed.
+// The laws of both marks on the bridge come down to this.
 proof fn more_wind_changes_nothing_sure(known: Rule, wind: Wind, rule: Rule, actual: Wind) {
   require known.limits == rule.limits and known.calm_minutes == rule.calm_minutes
-  require every reading in wind.readings {
-    any real in actual.readings {
-      real.from == reading.from
-        and real.to == reading.to
-        and real.speed == reading.speed
-        and (reading.direction is none or real.direction == reading.direction)
-    }
-  }
+  require could_be_actual(actual, wind)
 
   claim every minute: Int {
     if known.closes(wind, minute) { rule.closes(actual, minute) }

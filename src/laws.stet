@@ -5,11 +5,11 @@ import ./calendar { Calendar }
 import ./closures { Rule }
 import ./losses { Losses, delayed_in }
 import ./period { Period }
-import ./study { Outcome, Policy, Study }
+import ./short_gap_laws { is_in_short_gap, short_gaps_are_the_records }
+import ./study { ClosureList, Outcome, Policy, Study }
 import ./timeline { Timeline }
 import ./traffic { Traffic }
 import ./wind { Record, RecordMinutes, Wind }
-import ./short_gap_laws
 
 // A minute has a reading just when its latest record is fresh and has a speed, and then the reading
 // is that record's wind.
@@ -134,7 +134,7 @@ pub proof fn comparison_is_open_only_after_calm_records(
   require minute - policy.calm_minutes <= earlier <= minute
   require outcome.timeline.state_at(minute) == :open
   require earlier == minute
-    or not short_gap_laws.is_in_short_gap(records, record_minutes, study.short_gap_minutes, earlier)
+    or not is_in_short_gap(records, record_minutes, study.short_gap_minutes, earlier)
 
   claim policy.limits.get(outcome.vehicle_class) is some(limits) and any record in records {
     record.stands(records, record_minutes, earlier)
@@ -148,7 +148,7 @@ pub proof fn comparison_is_open_only_after_calm_records(
 
   if policy.limits.get(outcome.vehicle_class) is some(limits) {
     // The rule saw a calm reading in that minute.
-    short_gap_laws.short_gaps_are_the_records(
+    short_gaps_are_the_records(
       records, record_minutes, study.wind, study.short_gap_minutes, earlier,
     )
     prove study.rule_for(policy, limits).sees_calm(study.wind, earlier)
@@ -263,7 +263,7 @@ proof fn delays_no_fewer(a: Timeline, b: Timeline, hours: Calendar, traffic: Tra
 pub proof fn list_has_the_comparisons_closed_minutes(
   study: Study,
   outcome: Outcome,
-  list: study.ClosureList,
+  list: ClosureList,
   minute: Int,
 ) {
   require study.compare() returns outcomes and outcomes.has(outcome)

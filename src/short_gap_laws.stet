@@ -1,19 +1,19 @@
 // What the study group can rely on when it sets `short_gap_minutes`. What holds of every gap is in
 // gap_laws.stet. None of this is compiled.
 import ./closures { Rule }
+import ./laws
 import ./marks
 import ./period { Period }
 import ./study { Outcome, Study }
 import ./timeline { Timeline }
-import ./wind { Wind }
+import ./wind { Record, RecordMinutes, Wind }
 import ./year_laws
 import ./years { Annual, History, RatedYear }
-import ./laws
 
 // The minute lies between two in which a record with a speed stands, with at most `longest` minutes
 // between them, and has no such record itself.
 pub spec fn is_in_short_gap(
-  records: [wind.Record],
+  records: [Record],
   record_minutes: Int,
   longest: Int,
   minute: Int,
@@ -25,7 +25,7 @@ pub spec fn is_in_short_gap(
   }
 }
 
-pub spec fn has_speed_at(records: [wind.Record], record_minutes: Int, minute: Int) -> Bool {
+pub spec fn has_speed_at(records: [Record], record_minutes: Int, minute: Int) -> Bool {
   any record in records {
     record.stands(records, record_minutes, minute) and record.speed is not none
   }
@@ -33,8 +33,8 @@ pub spec fn has_speed_at(records: [wind.Record], record_minutes: Int, minute: In
 
 // The gaps between readings that a rule takes for short are just the records' short gaps.
 pub proof fn short_gaps_are_the_records(
-  records: List<wind.Record>,
-  record_minutes: wind.RecordMinutes,
+  records: List<Record>,
+  record_minutes: RecordMinutes,
   wind: Wind,
   longest: Int,
   minute: Int,
