@@ -88,24 +88,29 @@ pub proof fn stricter_never_closes_less(
 
   spec strict_timeline = strict.apply(wind, period)
   spec lenient_timeline = lenient.apply(wind, period)
-  prove every minute in part.from..part.to {
-    is_no_more_open(strict_timeline, lenient_timeline, minute)
-  } by {
-    stricter_in_each_minute(strict, lenient, wind, minute)
-  }
+  stricter_in_each_minute(strict, lenient, wind)
+  prove is_no_more_open(strict_timeline, lenient_timeline, part.from, part.to)
 }
 
-pub proof fn stricter_in_each_minute(strict: Rule, lenient: Rule, wind: Wind, minute: Int) {
+proof fn stricter_in_each_minute(strict: Rule, lenient: Rule, wind: Wind) {
   require strict.limits.is_at_most(lenient.limits) and strict.calm_minutes >= lenient.calm_minutes
   require strict.short_gap_minutes <= lenient.short_gap_minutes
 
-  claim if lenient.closes(wind, minute) { strict.closes(wind, minute) }
-  claim if strict.opens(wind, minute) { lenient.opens(wind, minute) }
+  claim every minute: Int {
+    if lenient.closes(wind, minute) { strict.closes(wind, minute) }
+  }
+
+  claim every minute: Int {
+    if strict.opens(wind, minute) { lenient.opens(wind, minute) }
+  }
 }
 
-pub spec fn is_no_more_open(a: Timeline, b: Timeline, minute: Int) -> Bool {
-  (b.state_at(minute) != :closed or a.state_at(minute) == :closed)
-    and (a.state_at(minute) != :open or b.state_at(minute) == :open)
+// In `from..to`, the first is closed wherever the second is, and open only where the second is.
+pub spec fn is_no_more_open(a: Timeline, b: Timeline, from: Int, to: Int) -> Bool {
+  every minute in from..to {
+    (b.state_at(minute) != :closed or a.state_at(minute) == :closed)
+      and (a.state_at(minute) != :open or b.state_at(minute) == :open)
+  }
 }
 
 // The rest are about what the comparison returns, which is what the command prints.
@@ -190,6 +195,28 @@ pub proof fn comparison_is_closed_only_by_real_wind(
   }
 }
 
+// The two outcomes are for one class, in the same wind and hours. The first has no higher a limit,
+// no shorter a calm period and no higher a `short_gap_minutes`.
+pub spec fn is_stricter(
+  study: Study,
+  strict: Policy,
+  outcome: Outcome,
+  other_study: Study,
+  lenient: Policy,
+  other: Outcome,
+) -> Bool {
+  is_named_for(outcome, strict, study)
+    and is_named_for(other, lenient, other_study)
+    and study.wind == other_study.wind
+    and study.calendar == other_study.calendar
+    and study.short_gap_minutes <= other_study.short_gap_minutes
+    and outcome.vehicle_class == other.vehicle_class
+    and strict.calm_minutes >= lenient.calm_minutes
+    and strict.limits.get(outcome.vehicle_class) is some(low)
+    and lenient.limits.get(outcome.vehicle_class) is some(high)
+    and low.is_at_most(high)
+}
+
 // With lower limits or a longer calm period, a class is closed for no less time, has no fewer
 // vehicles delayed and has no shorter a longest closure. The two studies may be the same one.
 pub proof fn stricter_never_looks_better(
@@ -202,15 +229,8 @@ pub proof fn stricter_never_looks_better(
 ) {
   require study.compare() returns outcomes and outcomes.has(outcome)
   require other_study.compare() returns others and others.has(other)
-  require is_named_for(outcome, strict, study) and is_named_for(other, lenient, other_study)
-  require study.wind == other_study.wind and study.calendar == other_study.calendar
+  require is_stricter(study, strict, outcome, other_study, lenient, other)
   require identical(study.traffic, other_study.traffic)
-  require study.short_gap_minutes <= other_study.short_gap_minutes
-  require outcome.vehicle_class == other.vehicle_class
-  require strict.calm_minutes >= lenient.calm_minutes
-  require strict.limits.get(outcome.vehicle_class) is some(low)
-    and lenient.limits.get(outcome.vehicle_class) is some(high)
-    and low.is_at_most(high)
 
   claim outcome.losses.total().minutes.closed >= other.losses.total().minutes.closed
   claim outcome.losses.total().vehicles_delayed() >= other.losses.total().vehicles_delayed()
@@ -221,33 +241,47 @@ pub proof fn stricter_never_looks_better(
   prove study.is_under(strict, outcome) and other_study.is_under(lenient, other)
   prove study.has_figures(outcome) and other_study.has_figures(other)
 
-  spec period = study.calendar.period
-  if strict.limits.get(outcome.vehicle_class) is some(low)
-      and lenient.limits.get(outcome.vehicle_class) is some(high)
-      and study.traffic.get(outcome.vehicle_class) is some(traffic) {
-    prove every minute in period.from..period.to {
-      is_no_more_open(outcome.timeline, other.timeline, minute)
-    } by {
-      stricter_in_each_minute(
-        study.rule_for(strict, low),
-        other_study.rule_for(lenient, high),
-        study.wind,
-        minute,
-      )
-    }
+  stricter_timeline(study, strict, outcome, other_study, lenient, other)
 
-    closed_for_no_less(outcome.timeline, other.timeline, period.from, period.to)
+  spec period = study.calendar.period
+  closed_for_no_less(outcome.timeline, other.timeline, period.from, period.to)
+  if study.traffic.get(outcome.vehicle_class) is some(traffic) {
     delays_no_fewer(outcome.timeline, other.timeline, study.calendar, traffic)
   }
 }
 
+// The step that the laws of stricter policies share, here and in year_laws.stet.
+pub proof fn stricter_timeline(
+  study: Study,
+  strict: Policy,
+  outcome: Outcome,
+  other_study: Study,
+  lenient: Policy,
+  other: Outcome,
+) {
+  require study.is_under(strict, outcome) and other_study.is_under(lenient, other)
+  require is_stricter(study, strict, outcome, other_study, lenient, other)
+
+  spec period = study.calendar.period
+  claim is_no_more_open(outcome.timeline, other.timeline, period.from, period.to)
+
+  if strict.limits.get(outcome.vehicle_class) is some(low)
+      and lenient.limits.get(outcome.vehicle_class) is some(high) {
+    stricter_in_each_minute(
+      study.rule_for(strict, low),
+      other_study.rule_for(lenient, high),
+      study.wind,
+    )
+  }
+}
+
 pub proof fn closed_for_no_less(a: Timeline, b: Timeline, from: Int, to: Int) {
-  require every minute in from..to { is_no_more_open(a, b, minute) }
+  require is_no_more_open(a, b, from, to)
   claim a.count(:closed, from, to) >= b.count(:closed, from, to)
 }
 
 proof fn delays_no_fewer(a: Timeline, b: Timeline, hours: Calendar, traffic: Traffic) {
-  require every minute in hours.period.from..hours.period.to { is_no_more_open(a, b, minute) }
+  require is_no_more_open(a, b, hours.period.from, hours.period.to)
   claim hours.slots.sum(slot => delayed_in(a, slot, traffic))
     >= hours.slots.sum(slot => delayed_in(b, slot, traffic))
     >= 0

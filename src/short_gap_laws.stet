@@ -126,7 +126,7 @@ pub proof fn raising_keeps_each_years_cover(
   claim are_no_less_known(history.years, other.years)
 
   raised_timeline(study, history.outcome, raised, other.outcome)
-  cover_ignores_short_gaps(study, raised)
+  year_laws.cover_ignores_the_rules(study, raised)
   raised_years(history, other, years.rate(study), study.calendar.period)
 }
 
@@ -154,16 +154,6 @@ proof fn raised_counts(before: Timeline, after: Timeline, from: Int, to: Int) {
   require only_opens_unknown(before, after, from, to)
   claim after.count(:unknown, from, to) <= before.count(:unknown, from, to)
   claim after.count(:closed, from, to) == before.count(:closed, from, to)
-}
-
-proof fn cover_ignores_short_gaps(study: Study, other: Study) {
-  require identical(other, Study { ..study, short_gap_minutes: other.short_gap_minutes })
-  claim years.rate(study) == years.rate(other)
-  claim year_laws.lie_within(
-    years.rate(study),
-    study.calendar.period.from,
-    study.calendar.period.to,
-  )
 }
 
 proof fn raised_years(a: History, b: History, chosen: [RatedYear], period: Period) {

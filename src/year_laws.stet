@@ -1,8 +1,8 @@
 // What the study group can rely on in the years and their mean. None of this is compiled.
-import ./laws { is_named_for, is_no_more_open }
+import ./laws { is_no_more_open, is_stricter, stricter_timeline }
 import ./means { Average }
 import ./period { Period }
-import ./study { Outcome, Policy, Study }
+import ./study { Policy, Study }
 import ./timeline { State, Timeline }
 import ./years { Annual, History, RatedYear }
 
@@ -92,26 +92,6 @@ proof fn same_periods(row: Average, chosen: [RatedYear], period: Period) {
     == any rated in chosen { rated.year.period == period }
 }
 
-// The two outcomes are for one class, in studies that differ in nothing but their policies. The
-// first has no higher a limit, and no shorter a calm period.
-spec fn is_stricter(
-  study: Study,
-  strict: Policy,
-  outcome: Outcome,
-  other_study: Study,
-  lenient: Policy,
-  other: Outcome,
-) -> Bool {
-  identical(other_study, Study { ..study, policies: other_study.policies })
-    and is_named_for(outcome, strict, study)
-    and is_named_for(other, lenient, other_study)
-    and outcome.vehicle_class == other.vehicle_class
-    and strict.calm_minutes >= lenient.calm_minutes
-    and strict.limits.get(outcome.vehicle_class) is some(low)
-    and lenient.limits.get(outcome.vehicle_class) is some(high)
-    and low.is_at_most(high)
-}
-
 // Lowering a wind limit never reduces the closed time of any year, or changes a year's cover.
 pub proof fn stricter_closes_no_less_in_any_year(
   study: Study,
@@ -123,12 +103,14 @@ pub proof fn stricter_closes_no_less_in_any_year(
 ) {
   require years.compare(study) returns histories and histories.has(history)
   require years.compare(other_study) returns others and others.has(other)
+  require identical(other_study, Study { ..study, policies: other_study.policies })
   require is_stricter(study, strict, history.outcome, other_study, lenient, other.outcome)
 
   claim are_closed_no_less(history.years, other.years)
 
   stricter_timeline(study, strict, history.outcome, other_study, lenient, other.outcome)
-  stricter_years(history, other, years.rate(study))
+  cover_ignores_the_rules(study, other_study)
+  stricter_years(history, other, years.rate(study), study.calendar.period)
 }
 
 // Nor does it reduce the closed time of the mean year, on either basis.
@@ -142,6 +124,7 @@ pub proof fn stricter_closes_no_less_in_the_mean(
 ) {
   require means.compare(study) returns rows and rows.has(row)
   require means.compare(other_study) returns others and others.has(other)
+  require identical(other_study, Study { ..study, policies: other_study.policies })
   require is_stricter(study, strict, row.outcome, other_study, lenient, other.outcome)
   require row.basis == other.basis
 
@@ -153,8 +136,8 @@ pub proof fn stricter_closes_no_less_in_the_mean(
   claim if row.mean is some(more) and other.mean is some(less) { more.closed >= less.closed }
 
   stricter_timeline(study, strict, row.outcome, other_study, lenient, other.outcome)
-  cover_ignores_policies(study, other_study)
-  stricter_mean(row, other, row.basis.years_among(years.rate(study)))
+  cover_ignores_the_rules(study, other_study)
+  stricter_mean(row, other, row.basis.years_among(years.rate(study)), study.calendar.period)
 }
 
 spec fn are_closed_no_less(annuals: [Annual], others: [Annual]) -> Bool {
@@ -165,58 +148,28 @@ spec fn are_closed_no_less(annuals: [Annual], others: [Annual]) -> Bool {
   }
 }
 
-spec fn is_never_more_open(a: Outcome, b: Outcome) -> Bool {
-  a.crossing != :ferry and b.crossing != :ferry and every minute in a.timeline.from..a.timeline.to {
-    is_no_more_open(a.timeline, b.timeline, minute)
-  }
-}
-
 pub spec fn lie_within(chosen: [RatedYear], from: Int, to: Int) -> Bool {
   every rated in chosen {
     from <= rated.year.period.from and rated.year.period.to <= to
   }
 }
 
-proof fn stricter_timeline(
-  study: Study,
-  strict: Policy,
-  outcome: Outcome,
-  other_study: Study,
-  lenient: Policy,
-  other: Outcome,
-) {
-  require study.is_under(strict, outcome) and other_study.is_under(lenient, other)
-  require study.has_figures(outcome)
-  require is_stricter(study, strict, outcome, other_study, lenient, other)
+// The years and their cover depend on neither the policies nor the short gaps.
+pub proof fn cover_ignores_the_rules(study: Study, other: Study) {
+  require identical(other, Study {
+    ..study,
+    policies: other.policies,
+    short_gap_minutes: other.short_gap_minutes,
+  })
 
-  claim is_never_more_open(outcome, other)
-  claim outcome.timeline.from == study.calendar.period.from
-    and outcome.timeline.to == study.calendar.period.to
-
-  if strict.limits.get(outcome.vehicle_class) is some(low)
-      and lenient.limits.get(outcome.vehicle_class) is some(high) {
-    prove every minute in outcome.timeline.from..outcome.timeline.to {
-      is_no_more_open(outcome.timeline, other.timeline, minute)
-    } by {
-      laws.stricter_in_each_minute(
-        study.rule_for(strict, low),
-        other_study.rule_for(lenient, high),
-        study.wind,
-        minute,
-      )
-    }
-  }
-}
-
-proof fn cover_ignores_policies(study: Study, other: Study) {
-  require identical(other, Study { ..study, policies: other.policies })
   claim years.rate(study) == years.rate(other)
   claim lie_within(years.rate(study), study.calendar.period.from, study.calendar.period.to)
 }
 
-proof fn stricter_years(a: History, b: History, chosen: [RatedYear]) {
-  require is_never_more_open(a.outcome, b.outcome)
-  require lie_within(chosen, a.outcome.timeline.from, a.outcome.timeline.to)
+proof fn stricter_years(a: History, b: History, chosen: [RatedYear], period: Period) {
+  require a.outcome.crossing != :ferry and b.outcome.crossing != :ferry
+  require is_no_more_open(a.outcome.timeline, b.outcome.timeline, period.from, period.to)
+  require lie_within(chosen, period.from, period.to)
   require years.are_of(a.years, chosen, a.outcome) and years.are_of(b.years, chosen, b.outcome)
 
   claim are_closed_no_less(a.years, b.years)
@@ -230,9 +183,10 @@ proof fn stricter_years(a: History, b: History, chosen: [RatedYear]) {
   }
 }
 
-proof fn stricter_mean(a: Average, b: Average, chosen: [RatedYear]) {
-  require is_never_more_open(a.outcome, b.outcome)
-  require lie_within(chosen, a.outcome.timeline.from, a.outcome.timeline.to)
+proof fn stricter_mean(a: Average, b: Average, chosen: [RatedYear], period: Period) {
+  require a.outcome.crossing != :ferry and b.outcome.crossing != :ferry
+  require is_no_more_open(a.outcome.timeline, b.outcome.timeline, period.from, period.to)
+  require lie_within(chosen, period.from, period.to)
   require a.is_over(chosen) and b.is_over(chosen)
 
   claim (a.mean is none) == (b.mean is none)
@@ -242,6 +196,7 @@ proof fn stricter_mean(a: Average, b: Average, chosen: [RatedYear]) {
     History { outcome: a.outcome, years: a.years },
     History { outcome: b.outcome, years: b.years },
     chosen,
+    period,
   )
   sum_is_no_less(a.years, b.years)
 }
