@@ -275,7 +275,7 @@ pub proof fn stricter_timeline(
   }
 }
 
-pub proof fn closed_for_no_less(a: Timeline, b: Timeline, from: Int, to: Int) {
+proof fn closed_for_no_less(a: Timeline, b: Timeline, from: Int, to: Int) {
   require is_no_more_open(a, b, from, to)
   claim a.count(:closed, from, to) >= b.count(:closed, from, to)
 }
@@ -285,12 +285,6 @@ proof fn delays_no_fewer(a: Timeline, b: Timeline, hours: Calendar, traffic: Tra
   claim hours.slots.sum(slot => delayed_in(a, slot, traffic))
     >= hours.slots.sum(slot => delayed_in(b, slot, traffic))
     >= 0
-
-  prove every slot in hours.slots {
-    delayed_in(a, slot, traffic) >= delayed_in(b, slot, traffic) >= 0
-  } by {
-    closed_for_no_less(a, b, slot.period.from, slot.period.to)
-  }
 }
 
 // The list has just the minutes that the comparison counts as closed.

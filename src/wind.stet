@@ -139,6 +139,8 @@ pub fn Wind.minutes_on_record(self, period: Period) -> Int {
     reading = @readings[at]
     if reading.from >= period.to { break }
     (from, to) = (max(reading.from, now), min(reading.to, period.to))
+
+    // None of the gap before the reading counts, and all of the reading does.
     proof count_in_run(self, period.from, now, from, false)
     proof count_in_run(self, period.from, from, to, true)
     minutes += to - from

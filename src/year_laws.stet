@@ -136,6 +136,8 @@ pub proof fn stricter_closes_no_less_in_the_mean(
   claim if row.mean is some(more) and other.mean is some(less) { more.closed >= less.closed }
 
   stricter_timeline(study, strict, row.outcome, other_study, lenient, other.outcome)
+
+  // Both means are over the same years.
   cover_ignores_the_rules(study, other_study)
   stricter_mean(row, other, row.basis.years_among(years.rate(study)), study.calendar.period)
 }
@@ -173,14 +175,6 @@ proof fn stricter_years(a: History, b: History, chosen: [RatedYear], period: Per
   require years.are_of(a.years, chosen, a.outcome) and years.are_of(b.years, chosen, b.outcome)
 
   claim are_closed_no_less(a.years, b.years)
-
-  prove every i, rated in chosen {
-    a.years[i].losses.minutes_in_all(:closed) >= b.years[i].losses.minutes_in_all(:closed)
-  } by {
-    laws.closed_for_no_less(
-      a.outcome.timeline, b.outcome.timeline, rated.year.period.from, rated.year.period.to,
-    )
-  }
 }
 
 proof fn stricter_mean(a: Average, b: Average, chosen: [RatedYear], period: Period) {
