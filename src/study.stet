@@ -11,6 +11,8 @@ import ./timeline { Timeline }
 import ./traffic { Traffic }
 import ./wind { Wind }
 
+part routes
+
 // `limits` is by vehicle class.
 pub data Policy { name: Text, calm_minutes: CalmMinutes, limits: Map<Text, Limits> }
 
@@ -98,30 +100,38 @@ pub fn Study.compare(self) -> List<Outcome> {
 
   // They're in the order of the routes, as the lists of closures are.
   claim if succeeds and @routes(@ferry_timeline()) returns routes {
-    result.size == routes.size and every i, outcome in result { @is_on_route(routes[i], outcome) }
+    result.size == routes.size and every i, outcome in result { @is_outcome_of(routes[i], outcome) }
   }
 
   ferry = @ferry_timeline()
   @routes(ferry).map(route => @measure(route, ferry))
 }
 
+fn Study.measure(self, route: Route, ferry: Timeline?) -> Outcome {
+  proved require @has_ferry_timeline(ferry) and @traffic.has(route.vehicle_class)
+  proved require route.takes_ferry(ferry)
+    or any policy in @policies { @takes_bridge(policy, route) }
+
+  claim @is_outcome_of(route, result)
+  claim @adds_up(result) and @has_figures(result) and @has_time_with_ferry(result)
+
+  timeline = route.source.timeline()
+  proof timeline.counts_fill(timeline.from, timeline.to)
+  longest_may_be_longer = marks.longest_may_be_longer(route.source, timeline)
+  losses = Losses.new(timeline, @calendar, @traffic[route.vehicle_class])
+  closed_with_ferry = ferry.map(other => timeline.closed_with(other))
+  Outcome {
+    crossing: route.crossing,
+    vehicle_class: route.vehicle_class,
+    timeline,
+    losses,
+    closed_with_ferry,
+    longest_may_be_longer,
+  }
+}
+
 // One vehicle class's closures on one crossing.
 pub data ClosureList { crossing: Crossing, vehicle_class: Text, closures: List<Closure> }
-
-// The list has the closures of the outcome's class and crossing, each with its own mark.
-pub spec fn Study.lists(self, list: ClosureList, outcome: Outcome) -> Bool {
-  is_on_ferry =
-    @is_on_ferry(outcome) and marks.are_closures_of(:ferry(outcome.timeline), list.closures)
-  is_on_bridge = any policy in @policies {
-    @is_under(policy, outcome)
-      and policy.limits.get(outcome.vehicle_class) is some(limits)
-      and marks.are_closures_of(@bridge_for(policy, limits), list.closures)
-  }
-
-  list.crossing == outcome.crossing
-    and list.vehicle_class == outcome.vehicle_class
-    and (is_on_ferry or is_on_bridge)
-}
 
 // The closures of each of the comparison's outcomes, in their order.
 pub fn Study.list_closures(self) -> List<ClosureList> {
@@ -141,32 +151,7 @@ pub fn Study.list_closures(self) -> List<ClosureList> {
   })
 }
 
-// Of several mistakes, this names the first that it comes to, so the order of its loops matters.
-fn Study.check_policies(self) {
-  claim succeeds == @has_fitting_policies()
-
-  for index, policy in @policies {
-    invariant every i in 0..index {
-      every class, _ in @policies[i].limits { @traffic.has(class) }
-    }
-
-    // Their outcomes couldn't be told apart. `Plan` refuses this too, but a caller of the library
-    // can build a study without one.
-    if @policies[..index].any(earlier => earlier.name == policy.name) {
-      fail Mismatch.same_name(policy.name)
-    }
-
-    if policy.limits.keys().first_where(class => not @traffic.has(class)) is some(class) {
-      fail Mismatch.no_traffic(policy.name, class)
-    }
-  }
-
-  for class, _ in @traffic {
-    if @policies.first_where(policy => not policy.limits.has(class)) is some(policy) {
-      fail Mismatch.no_limits(policy.name, class)
-    }
-  }
-}
+// The rest are the terms that the claims above are written in.
 
 pub spec fn Study.has_fitting_policies(self) -> Bool {
   @has_distinct_names() and every policy in @policies { @has_classes_of(policy) }
@@ -250,128 +235,27 @@ pub spec fn Study.adds_up(self, outcome: Outcome) -> Bool {
     == @calendar.period.to - @calendar.period.from
 }
 
-fn Study.ferry_timeline(self) -> Timeline? {
-  claim @is_ferry(result)
-
-  @ferry.map(log => log.timeline(@calendar.period))
-}
-
-spec fn Study.is_ferry(self, ferry: Timeline?) -> Bool {
-  log = @ferry else return ferry is none
-  ferry is some(timeline)
-    and timeline.from == @calendar.period.from
-    and timeline.to == @calendar.period.to
-    and every minute in timeline.from..timeline.to {
-      timeline.state_at(minute) == log.state_at(minute)
-    }
-}
-
-// One vehicle class on one crossing.
-data Route { crossing: Crossing, vehicle_class: Text, source: Source }
-
-spec fn Study.is_route_under(self, policy: Policy, route: Route) -> Bool {
-  limits = policy.limits.get(route.vehicle_class) else return false
-  route.crossing == :bridge(policy.name)
-    and route.source is :bridge(rule, wind, period)
-    and rule == @rule_for(policy, limits)
-    and wind == @wind
-    and period == @calendar.period
-}
-
-spec fn Route.is_on(self, ferry: Timeline?) -> Bool {
-  @crossing == :ferry and @source is :ferry(timeline) and ferry == timeline
-}
-
-spec fn Study.has_every_route(self, routes: [Route], class: Str, ferry: Timeline?) -> Bool {
-  has_bridges = every policy in @policies {
-    any route in routes {
-      route.vehicle_class == class and @is_route_under(policy, route)
-    }
-  }
-
-  has_ferry = any route in routes { route.vehicle_class == class and route.is_on(ferry) }
-  has_bridges and (has_ferry or ferry is none)
-}
-
-// For each vehicle class in turn, the bridge under each policy and then the ferry.
-fn Study.routes(self, ferry: Timeline?) -> List<Route> {
-  claim succeeds == @has_fitting_policies()
-  claim if succeeds {
-    every class, _ in @traffic { @has_every_route(result, class, ferry) }
-  }
-
-  claim if succeeds {
-    result.size == @traffic.size * (@policies.size + Int(ferry is not none))
-  }
-
-  claim if succeeds {
-    every route in result {
-      @traffic.has(route.vehicle_class)
-        and (route.is_on(ferry) or any policy in @policies { @is_route_under(policy, route) })
-    }
-  }
-
-  @check_policies()
-
-  var routes = List<Route>()
-  for class, _ in @traffic {
-    invariant every done, _ in @traffic { _rest.has(done) or @has_every_route(routes, done, ferry) }
-
-    spec earlier = routes
-    for index, policy in @policies {
-      invariant earlier.is_prefix_of(routes)
-      invariant every i in 0..index {
-        any route in routes {
-          route.vehicle_class == class and @is_route_under(@policies[i], route)
-        }
-      }
-
-      rule = Rule {
-        limits: policy.limits[class],
-        calm_minutes: policy.calm_minutes,
-        short_gap_minutes: @short_gap_minutes,
-      }
-
-      source = Source.bridge(rule, @wind, @calendar.period)
-      routes.push(Route { crossing: :bridge(policy.name), vehicle_class: class, source })
-    }
-
-    if ferry is some(timeline) {
-      routes.push(Route { crossing: :ferry, vehicle_class: class, source: :ferry(timeline) })
-    }
-  }
-
-  routes
-}
-
-spec fn Study.is_on_route(self, route: Route, outcome: Outcome) -> Bool {
+spec fn Study.is_outcome_of(self, route: Route, outcome: Outcome) -> Bool {
   outcome.crossing == route.crossing
     and outcome.vehicle_class == route.vehicle_class
     and route.source.gives(outcome.timeline)
     and (route.crossing != :ferry or @is_on_ferry(outcome))
     and every policy in @policies {
-      if @is_route_under(policy, route) { @is_under(policy, outcome) }
+      if @takes_bridge(policy, route) { @is_under(policy, outcome) }
     }
 }
 
-fn Study.measure(self, route: Route, ferry: Timeline?) -> Outcome {
-  proved require @is_ferry(ferry) and @traffic.has(route.vehicle_class)
-  proved require route.is_on(ferry) or any policy in @policies { @is_route_under(policy, route) }
-
-  claim @is_on_route(route, result)
-  claim @adds_up(result) and @has_figures(result) and @has_time_with_ferry(result)
-
-  timeline = route.source.timeline()
-  proof timeline.counts_fill(timeline.from, timeline.to)
-  longest_may_be_longer = marks.longest_may_be_longer(route.source, timeline)
-  losses = Losses.new(timeline, @calendar, @traffic[route.vehicle_class])
-  closed_with_ferry = ferry.map(other => timeline.closed_with(other))
-  Outcome {
-    crossing: route.crossing,
-    vehicle_class: route.vehicle_class,
-    timeline,
-    losses,
-    closed_with_ferry,
-    longest_may_be_longer,
+// The list has the closures of the outcome's class and crossing, each with its own mark.
+pub spec fn Study.lists(self, list: ClosureList, outcome: Outcome) -> Bool {
+  is_on_ferry =
+    @is_on_ferry(outcome) and marks.are_closures_of(:ferry(outcome.timeline), list.closures)
+  is_on_bridge = any policy in @policies {
+    @is_under(policy, outcome)
+      and policy.limits.get(outcome.vehicle_class) is some(limits)
+      and marks.are_closures_of(@bridge_for(policy, limits), list.closures)
   }
+
+  list.crossing == outcome.crossing
+    and list.vehicle_class == outcome.vehicle_class
+    and (is_on_ferry or is_on_bridge)
 }
