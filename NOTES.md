@@ -48,7 +48,6 @@ These are the ones that neither SPEC.md nor README.md gives.
   means that the ferry's cancellations have to be in one file.
 
 ### The calendar
-- Winter is December to February, and each later season is the next three months.
 - Public holidays are today's, in every year. Christmas Eve and New Year's Eve aren't among them.
 - The hour that's repeated when the clocks go back has its traffic twice. A season's share on record
   also goes by the minutes that really passed, so summer time takes an hour from spring and gives it
